@@ -1,0 +1,14 @@
+# Notes
+
+## Open questions about the spec
+- **What is a shock?** The spec doesn't say whether it means a blow or a leap in temperature. Here it's either: any change for which Rice codes would be no shorter than the plain values.
+- **Does a missed reading count as outside the allowed range?** Nobody knows what the temperature was, so it's listed, as a kind of period of its own. So is any time between the last reading and delivery.
+- **What are the units?** Temperatures are tenths of a degree Celsius in 16 bits. A jolt is a number from 0 to 255, in whatever unit the sensor has.
+
+## Rules that must always hold
+1. Every reading that was accepted comes back exactly and in order, and a missed one comes back as missed.
+2. If the logger promises me n more readings, it accepts the next n, however wild they are.
+3. A full memory refuses new readings, and keeps the old ones.
+4. The logger never needs more memory than I gave it.
+5. Every reading outside the allowed range is in the list of periods, and a trip is never called fine if part of it wasn't measured.
+6. A damaged memory is refused, and never crashes the program that unpacks it.
