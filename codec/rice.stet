@@ -39,7 +39,9 @@ pub fn decode(bits: u64, k: Parameter) -> (Int, Int) {
 
 // A moving average of folded differences, from which the parameter is chosen. `total` is about
 // four times the average.
-pub type Average { total: Int = 0 } where 0 <= total <= 4 * max_folded + 3
+pub type Average { total: Int } where 0 <= total <= 4 * max_folded + 3
+
+pub fn Average.new() -> Average { Average { total: 0 } }
 
 pub fn Average.parameter(self) -> Parameter { u64(@total >> 3).bit_width() }
 

@@ -25,7 +25,7 @@ test "bits with no whole code give a width of over 64" {
 }
 
 test "the parameter climbs in a busy stretch, and falls in a calm one" {
-  var average = Average {}
+  var average = Average()
   expect average.parameter() == 0
   for _ in 0..20 { average.add(300) }
   expect average.parameter() == 8
@@ -34,13 +34,13 @@ test "the parameter climbs in a busy stretch, and falls in a calm one" {
 }
 
 test "one shock raises a calm parameter by only one" {
-  var average = Average {}
+  var average = Average()
   average.add(max_folded)
   expect average.parameter() == 1
 }
 
 test "the largest differences can go on for ever" {
-  var average = Average {}
+  var average = Average()
   for _ in 0..200 { average.add(max_folded) }
   expect average.parameter() == 16
 }

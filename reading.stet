@@ -1,0 +1,12 @@
+// What the logger's sensors report.
+
+// In tenths of a degree Celsius, so 45 is 4.5 °C.
+pub type Temperature = i16
+
+pub type Lid = closed | open
+
+// `jolt` is the hardest knock since the reading before, in the sensor's own unit.
+pub data Measurement { temperature: Temperature, lid: Lid = :closed, jolt: u8 = 0 }
+
+// A reading is missed if it was due and the sensors gave no answer.
+pub type Reading = measured(Measurement) | missed
