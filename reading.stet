@@ -10,3 +10,10 @@ pub data Measurement { temperature: Temperature, lid: Lid = :closed, jolt: u8 = 
 
 // A reading is missed if it was due and the sensors gave no answer.
 pub type Reading = measured(Measurement) | missed
+
+// Readings are due at `start` and after every `interval`, and each stands for the time until the
+// next.
+pub data Schedule { start: Moment, interval: Duration } where interval > 0s
+
+// When the reading with this index is due.
+pub fn Schedule.time_of(self, index: Size) -> Moment { @start + @interval * index }

@@ -29,9 +29,14 @@ pub fn Runs.repeat(edit self, lid: Lid) -> Bool {
   true
 }
 
-// Ends the run. Returns the bits that the caller has to write, and how many there are.
+// The bits that would end the run now, and how many there are.
+pub fn Runs.ending(self, lid: Lid) -> (u64, Int) {
+  ((u64(@pending) << 1) | 1, 1 + @by_lid[Int(lid)])
+}
+
+// Ends the run, and returns its ending for the caller to write.
 pub fn Runs.finish(edit self, lid: Lid) -> (u64, Int) {
-  code = ((u64(@pending) << 1) | 1, 1 + @by_lid[Int(lid)])
+  code = @ending(lid)
   @pending = 0
   @lower(lid)
   code

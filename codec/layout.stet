@@ -1,0 +1,33 @@
+// How a trip is laid out in memory. Numbers are little-endian.
+//
+//   1 byte     the format's version, which is 1
+//   any size   the codes, lowest bit first, and padded with zeros to a whole byte
+//   8 bytes    the start, in microseconds since 1970 (UTC), signed
+//   8 bytes    the interval, in microseconds
+//   4 bytes    the CRC-32 of all the bytes before it
+//
+// The codes are a run (runs.stet) and a change (changes.stet) in turn, up to the change that ends
+// the trip. A run uses the lid of the latest measurement. Before the first, the logger is taken to
+// have measured 0 °C with the lid closed and no jolt.
+
+import crc
+import ../reading { Schedule }
+
+const version = 1
+
+pub const header_size = 1
+
+// The codes are stored and loaded eight bytes at a time, which is safe at their end because the
+// trailer comes after them.
+pub const trailer_size = 20
+
+// Writes the header and the trailer around codes that are already in place.
+pub fn seal(edit image: [u8], schedule: Schedule) {
+  require image.size >= header_size + trailer_size
+
+  at = image.size - trailer_size
+  image[0] = version
+  image.store_le64(at, u64.wrap(schedule.start.micros()))
+  image.store_le64(at + 8, u64(schedule.interval.micros()))
+  image.store_le32(at + 16, crc.crc32(0, image[..at + 16]))
+}

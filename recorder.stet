@@ -1,0 +1,101 @@
+// The logger's side: codes readings into a memory of fixed size.
+
+import ./codec/changes { Predictor }
+import ./codec/layout
+import ./codec/runs { Runs }
+import ./reading { Reading, Schedule }
+
+// The most that one reading can take: a bit to end the run before it, and its plain values.
+const worst_bits = 1 + changes.max_width
+
+// Kept free so that the trip can always be ended: a bit for the last run, and the end's own code.
+const ending_bits = 1 + changes.end_of_trip.width
+
+// In bytes. The smallest holds a trip with no readings.
+pub type MemorySize = Size where it >= layout.header_size + 1 + layout.trailer_size
+
+pub data Full {}
+
+Full is Shown {
+  fn text(self) -> Text { "the trip memory is full" }
+}
+
+pub type Recorder {
+  pub readonly schedule: Schedule,
+  pub readonly count: Int,  // How many readings it has accepted.
+  memory: List<u8>,
+  position: Int,  // Of the next bit to write.
+  previous: Reading,
+  predictor: Predictor,
+  runs: Runs,
+}
+
+// Allocates the memory, so that recording doesn't have to.
+pub fn Recorder.new(memory_size: MemorySize, schedule: Schedule) -> Recorder {
+  predictor = Predictor()
+  Recorder {
+    schedule,
+    count: 0,
+    memory: List.filled(memory_size, u8(0)),
+    position: 8 * layout.header_size,
+    previous: :measured(predictor.latest),
+    predictor,
+    runs: Runs(),
+  }
+}
+
+// How many more readings are sure to be accepted, whatever they are. Calm ones go much further.
+pub fn Recorder.guaranteed_readings(self) -> Int { @spare_bits() / worst_bits }
+
+// The time that those readings cover, from when the next one is due.
+pub fn Recorder.guaranteed_time(self) -> Duration { @schedule.interval * @guaranteed_readings() }
+
+// Adds the reading that's due next, which has to be `:missed` if there wasn't one.
+//
+// Once nothing more can be guaranteed, it refuses every reading, even one that would squeeze in.
+// Accepting that after refusing another would put it at the wrong time.
+pub fn Recorder.record(edit self, reading: Reading) fails Full {
+  if @spare_bits() < worst_bits { fail Full {} }
+
+  lid = @predictor.latest.lid
+  if reading == @previous {
+    // A full block is a 0, and the memory is all zeros from `position` on.
+    if @runs.repeat(lid) { @position += 1 }
+  } else {
+    (run_bits, run_width) = @runs.finish(lid)
+    change = @predictor.encode(reading)
+    store_bits(edit @memory, @position, run_bits | (change.bits <<% run_width))
+    @position += run_width + change.width
+    @predictor.learn(reading)
+    @previous = reading
+  }
+
+  @count += 1
+}
+
+// Returns the trip so far, for `Trip.unpack`. It's never larger than the memory. This can be called
+// at any time, and recording can go on afterward.
+pub fn Recorder.pack(self) -> List<u8> {
+  (run_bits, run_width) = @runs.ending(@predictor.latest.lid)
+  bits = run_bits | (changes.end_of_trip.bits <<% run_width)
+  width = run_width + changes.end_of_trip.width
+
+  var image = copy @memory[..(@position + width).ceil_div(8) + layout.trailer_size]
+  store_bits(edit image, @position, bits)
+  layout.seal(edit image, @schedule)
+  image
+}
+
+// The bits that are neither used nor set aside.
+fn Recorder.spare_bits(self) -> Int {
+  8 * (@memory.size - layout.trailer_size) - @position - @runs.bits_owed() - ending_bits
+}
+
+// Writes up to 57 bits with a single store, which keeps the bits before them and clears those
+// after.
+fn store_bits(edit memory: [u8], position: Int, bits: u64) {
+  require 0 <= position, position / 8 + 8 <= memory.size
+
+  at = position / 8
+  memory.store_le64(at, u64(memory[at]) | (bits <<% (position % 8)))
+}
