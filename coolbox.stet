@@ -3,8 +3,10 @@
 
 pub module
 
+import ./codec/layout
 import ./reading
 import ./recorder
+import ./trip
 
 pub type Temperature = reading.Temperature
 pub type Lid = reading.Lid
@@ -16,3 +18,7 @@ pub type Schedule = reading.Schedule
 pub type Recorder = recorder.Recorder
 pub type MemorySize = recorder.MemorySize
 pub type Full = recorder.Full
+
+// At delivery.
+pub type Trip = trip.Trip
+pub type Damaged = layout.Damaged

@@ -21,6 +21,20 @@ pub const header_size = 1
 // trailer comes after them.
 pub const trailer_size = 20
 
+pub type Damaged = too_short | unknown_version(u8) | wrong_checksum | bad_schedule | bad_codes
+
+Damaged is Shown {
+  fn text(self) -> Text {
+    match self {
+      :too_short => "there are too few bytes for a trip"
+      :unknown_version(number) => "the trip's format is version {number}, and not {version}"
+      :wrong_checksum => "the trip's checksum is wrong, so it's damaged or incomplete"
+      :bad_schedule => "the trip has an impossible start or interval"
+      :bad_codes => "the trip's readings aren't properly coded"
+    }
+  }
+}
+
 // Writes the header and the trailer around codes that are already in place.
 pub fn seal(edit image: [u8], schedule: Schedule) {
   require image.size >= header_size + trailer_size
@@ -30,4 +44,17 @@ pub fn seal(edit image: [u8], schedule: Schedule) {
   image.store_le64(at, u64.wrap(schedule.start.micros()))
   image.store_le64(at + 8, u64(schedule.interval.micros()))
   image.store_le32(at + 16, crc.crc32(0, image[..at + 16]))
+}
+
+// Checks everything but the codes, and returns the schedule.
+pub fn unseal(image: [u8]) -> Schedule fails Damaged {
+  if image.size <= header_size + trailer_size { fail :too_short }
+  if image[0] != version { fail :unknown_version(image[0]) }
+  at = image.size - trailer_size
+  if image.load_le32(at + 16) != crc.crc32(0, image[..at + 16]) { fail :wrong_checksum }
+
+  start = Moment.checked_from_micros(Int.wrap(image.load_le64(at))) else fail :bad_schedule
+  interval = Duration.checked_from_micros(Int.wrap(image.load_le64(at + 8))) else fail :bad_schedule
+  if interval <= 0s { fail :bad_schedule }
+  Schedule { start, interval }
 }

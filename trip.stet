@@ -1,0 +1,45 @@
+// The receiver's side: unpacks what a recorder packed.
+
+import ./codec/changes { Predictor }
+import ./codec/layout { Damaged }
+import ./codec/runs { Runs }
+import ./reading { Reading, Schedule }
+
+// `readings[i]` was due at `schedule.time_of(i)`.
+pub data Trip { schedule: Schedule, readings: List<Reading> }
+
+// Takes just the bytes that `Recorder.pack` returned. One byte can stand for 512 readings.
+pub fn Trip.unpack(image: [u8]) -> Trip fails Damaged {
+  schedule = layout.unseal(image)
+  readings = decode(image) else fail :bad_codes
+  Trip { schedule, readings }
+}
+
+// Returns none unless the codes are valid, and end just before the trailer.
+fn decode(image: [u8]) -> List<Reading>? {
+  end = 8 * (image.size - layout.trailer_size)
+  var readings = List<Reading>(), position = 8 * layout.header_size
+  var predictor = Predictor(), run_coder = Runs()
+  var previous = Reading.measured(predictor.latest)
+
+  while position < end {
+    // One load is enough for the end of a run and the change after it.
+    bits = image.load_le64(position / 8) >> (position % 8)
+    repeats = run_coder.decode(bits, predictor.latest.lid)
+    readings.grow_by(repeats.count, previous)
+    position += repeats.width
+    if not repeats.is_last { continue }
+
+    (decoded, width) = try predictor.decode(bits >> repeats.width)
+    position += width
+    :reading(reading) = decoded else {
+      return if end - 8 < position <= end { readings } else { none }
+    }
+
+    readings.push(reading)
+    predictor.learn(reading)
+    previous = reading
+  }
+
+  none
+}
