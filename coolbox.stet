@@ -22,3 +22,6 @@ pub type Full = recorder.Full
 // At delivery.
 pub type Trip = trip.Trip
 pub type Damaged = layout.Damaged
+pub type AllowedRange = trip.AllowedRange
+pub type Period = trip.Period
+pub type Concern = trip.Concern

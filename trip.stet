@@ -1,9 +1,11 @@
 // The receiver's side: unpacks what a recorder packed.
 
+part periods
+
 import ./codec/changes { Predictor }
 import ./codec/layout { Damaged }
 import ./codec/runs { Runs }
-import ./reading { Reading, Schedule }
+import ./reading { Reading, Schedule, Temperature }
 
 // `readings[i]` was due at `schedule.time_of(i)`.
 pub data Trip { schedule: Schedule, readings: List<Reading> }
