@@ -24,7 +24,8 @@ pub type Recorder {
   pub readonly schedule: Schedule,
   pub readonly count: Int,  // How many readings it has accepted.
   memory: List<u8>,
-  position: Int,  // Of the next bit to write.
+  position: Int,    // Of the next bit to write.
+  spare_bits: Int,  // Those that are neither used nor set aside.
   previous: Reading,
   predictor: Predictor,
   runs: Runs,
@@ -38,6 +39,7 @@ pub fn Recorder.new(memory_size: MemorySize, schedule: Schedule) -> Recorder {
     count: 0,
     memory: List.filled(memory_size, u8(0)),
     position: 8 * layout.header_size,
+    spare_bits: 8 * (memory_size - layout.header_size - layout.trailer_size) - ending_bits,
     previous: :measured(predictor.latest),
     predictor,
     runs: Runs(),
@@ -45,7 +47,7 @@ pub fn Recorder.new(memory_size: MemorySize, schedule: Schedule) -> Recorder {
 }
 
 // How many more readings are sure to be accepted, whatever they are. Calm ones go much further.
-pub fn Recorder.guaranteed_readings(self) -> Int { @spare_bits() / worst_bits }
+pub fn Recorder.guaranteed_readings(self) -> Int { @spare_bits / worst_bits }
 
 // The time that those readings cover, from when the next one is due.
 pub fn Recorder.guaranteed_time(self) -> Duration { @schedule.interval * @guaranteed_readings() }
@@ -54,22 +56,9 @@ pub fn Recorder.guaranteed_time(self) -> Duration { @schedule.interval * @guaran
 //
 // Once nothing more can be guaranteed, it refuses every reading, even one that would squeeze in.
 // Accepting that after refusing another would put it at the wrong time.
-pub fn Recorder.record(edit self, reading: Reading) fails Full {
-  if @spare_bits() < worst_bits { fail Full {} }
-
-  lid = @predictor.latest.lid
-  if reading == @previous {
-    // A full block is a 0, and the memory is all zeros from `position` on.
-    if @runs.repeat(lid) { @position += 1 }
-  } else {
-    (run_bits, run_width) = @runs.finish(lid)
-    change = @predictor.encode(reading)
-    store_bits(edit @memory, @position, run_bits | (change.bits <<% run_width))
-    @position += run_width + change.width
-    @predictor.learn(reading)
-    @previous = reading
-  }
-
+pub inline fn Recorder.record(edit self, reading: Reading) fails Full {
+  if @spare_bits < worst_bits { fail Full {} }
+  if reading == @previous { @add_repeat() } else { @add_change(reading) }
   @count += 1
 }
 
@@ -86,9 +75,23 @@ pub fn Recorder.pack(self) -> List<u8> {
   image
 }
 
-// The bits that are neither used nor set aside.
-fn Recorder.spare_bits(self) -> Int {
-  8 * (@memory.size - layout.trailer_size) - @position - @runs.bits_owed() - ending_bits
+inline fn Recorder.add_repeat(edit self) {
+  owed = @runs.bits_owed()
+  if @runs.repeat(@predictor.latest.lid) {
+    // A full block is a 0, and the memory is all zeros from `position` on.
+    @position += 1
+    @spare_bits -= 1 + @runs.bits_owed() - owed
+  }
+}
+
+fn Recorder.add_change(edit self, reading: Reading) {
+  (run_bits, run_width) = @runs.finish(@predictor.latest.lid)
+  change = @predictor.encode(reading)
+  store_bits(edit @memory, @position, run_bits | (change.bits <<% run_width))
+  @position += run_width + change.width
+  @spare_bits -= 1 + change.width  // The rest of the run's ending was set aside earlier.
+  @predictor.learn(reading)
+  @previous = reading
 }
 
 // Writes up to 57 bits with a single store, which keeps the bits before them and clears those
