@@ -3,6 +3,9 @@
 
 pub module
 
+// This covers every module below, so no reading and no damaged memory can crash a caller.
+must not panic
+
 import ./codec/layout
 import ./reading
 import ./recorder

@@ -30,9 +30,21 @@ pub type Recorder {
   predictor: Predictor,
   runs: Runs,
 }
+  // Every bit of the memory is accounted for, and there's always room to end the trip.
+  claim @position + @runs.bits_owed() + ending_bits + @spare_bits
+    == 8 * (@memory.size - layout.trailer_size)
+  claim @position >= 8 * layout.header_size and @spare_bits >= 0
+
+  // A bit stands for only so many readings, so the count can't overflow.
+  claim 0 <= @count <= runs.max_block * @position + @runs.pending
 
 // Allocates the memory, so that recording doesn't have to.
 pub fn Recorder.new(memory_size: MemorySize, schedule: Schedule) -> Recorder {
+  claim result.memory_size() == memory_size and result.count == 0 and result.schedule == schedule
+
+  // The promise isn't an empty one: after 22 bytes, there's a reading for every three and a half.
+  claim result.guaranteed_readings() == (8 * (memory_size - 22) + 3) / 28
+
   predictor = Predictor()
   Recorder {
     schedule,
@@ -46,6 +58,8 @@ pub fn Recorder.new(memory_size: MemorySize, schedule: Schedule) -> Recorder {
   }
 }
 
+pub fn Recorder.memory_size(self) -> Size { @memory.size }
+
 // How many more readings are sure to be accepted, whatever they are. Calm ones go much further.
 pub fn Recorder.guaranteed_readings(self) -> Int { @spare_bits / worst_bits }
 
@@ -57,14 +71,21 @@ pub fn Recorder.guaranteed_time(self) -> Duration { @schedule.interval * @guaran
 // Once nothing more can be guaranteed, it refuses every reading, even one that would squeeze in.
 // Accepting that after refusing another would put it at the wrong time.
 pub inline fn Recorder.record(edit self, reading: Reading) fails Full {
+  claim fails == ((old self).guaranteed_readings() == 0)
+  claim if fails { identical(self, old self) } else { @count == old @count + 1 }
+  claim @guaranteed_readings() >= (old self).guaranteed_readings() - 1
+  claim @memory_size() == (old self).memory_size() and @schedule == old @schedule
+  claim never allocates
+
   if @spare_bits < worst_bits { fail Full {} }
   if reading == @previous { @add_repeat() } else { @add_change(reading) }
-  @count += 1
 }
 
 // Returns the trip so far, for `Trip.unpack`. It's never larger than the memory. This can be called
 // at any time, and recording can go on afterward.
 pub fn Recorder.pack(self) -> List<u8> {
+  claim result.size <= @memory_size()
+
   (run_bits, run_width) = @runs.ending(@predictor.latest.lid)
   bits = run_bits | (changes.end_of_trip.bits <<% run_width)
   width = run_width + changes.end_of_trip.width
@@ -76,15 +97,21 @@ pub fn Recorder.pack(self) -> List<u8> {
 }
 
 inline fn Recorder.add_repeat(edit self) {
+  proved require @spare_bits >= worst_bits
+
   owed = @runs.bits_owed()
   if @runs.repeat(@predictor.latest.lid) {
     // A full block is a 0, and the memory is all zeros from `position` on.
     @position += 1
     @spare_bits -= 1 + @runs.bits_owed() - owed
   }
+
+  @count += 1
 }
 
 fn Recorder.add_change(edit self, reading: Reading) {
+  proved require @spare_bits >= worst_bits
+
   (run_bits, run_width) = @runs.finish(@predictor.latest.lid)
   change = @predictor.encode(reading)
   store_bits(edit @memory, @position, run_bits | (change.bits <<% run_width))
@@ -92,6 +119,7 @@ fn Recorder.add_change(edit self, reading: Reading) {
   @spare_bits -= 1 + change.width  // The rest of the run's ending was set aside earlier.
   @predictor.learn(reading)
   @previous = reading
+  @count += 1
 }
 
 // Writes up to 57 bits with a single store, which keeps the bits before them and clears those

@@ -12,6 +12,9 @@ pub data Trip { schedule: Schedule, readings: List<Reading> }
 
 // Takes just the bytes that `Recorder.pack` returned. One byte can stand for 512 readings.
 pub fn Trip.unpack(image: [u8]) -> Trip fails Damaged {
+  claim terminates
+  claim if succeeds { result.readings.size <= 512 * image.size }
+
   schedule = layout.unseal(image)
   readings = decode(image) else fail :bad_codes
   Trip { schedule, readings }
@@ -19,12 +22,17 @@ pub fn Trip.unpack(image: [u8]) -> Trip fails Damaged {
 
 // Returns none unless the codes are valid, and end just before the trailer.
 fn decode(image: [u8]) -> List<Reading>? {
+  claim if result is some(readings) { readings.size <= 512 * image.size }
+
   end = 8 * (image.size - layout.trailer_size)
   var readings = List<Reading>(), position = 8 * layout.header_size
   var predictor = Predictor(), run_coder = Runs()
   var previous = Reading.measured(predictor.latest)
 
   while position < end {
+    invariant position >= 0 and readings.size <= runs.max_block * position
+    decreases end - position
+
     // One load is enough for the end of a run and the change after it.
     bits = image.load_le64(position / 8) >> (position % 8)
     repeats = run_coder.decode(bits, predictor.latest.lid)

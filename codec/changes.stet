@@ -53,6 +53,8 @@ pub fn Predictor.encode(self, reading: Reading) -> Code {
 // Returns the meaning and the width of the code that starts at the lowest bit of `bits`, or none if
 // it's too wide or gives an impossible value.
 pub fn Predictor.decode(self, bits: u64) -> (Decoded, Int)? {
+  claim if result is some(found) { 1 <= found.1 <= max_width }
+
   match bits.trailing_zeros() {
     0 => @decode_differences(bits, 1, @latest.lid)
     1 => (:reading(:measured(decode_plain(bits))), max_width)

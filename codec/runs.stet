@@ -44,6 +44,7 @@ pub fn Runs.finish(edit self, lid: Lid) -> (u64, Int) {
 
 // What the reader learns from a block, or from the end of a run.
 pub data Repeats { count: Int, width: Int, is_last: Bool }
+  where 0 <= count <= max_block and 1 <= width <= 1 + max_exponent
 
 // Reads the code that starts at the lowest bit of `bits`.
 pub fn Runs.decode(edit self, bits: u64, lid: Lid) -> Repeats {

@@ -1,0 +1,41 @@
+// Laws about several calls. This file is only here for its proofs, and users can't import it.
+
+import ./coolbox { Reading, Recorder }
+
+// The promised readings are all accepted, whatever they are, and the trip still fits.
+pub fn promise_is_kept(take recorder: Recorder, readings: [Reading]) -> Bool {
+  require readings.size <= recorder.guaranteed_readings()
+
+  claim succeeds and result
+
+  count = recorder.count
+  memory_size = recorder.memory_size()
+  for index, reading in readings {
+    invariant recorder.guaranteed_readings() >= readings.size - index
+    invariant recorder.count == count + index and recorder.memory_size() == memory_size
+
+    recorder.record(reading)
+  }
+
+  recorder.count == count + readings.size and recorder.pack().size <= memory_size
+}
+
+// No reading is accepted after one was refused, so the trip has no hidden hole that would put later
+// readings at the wrong times. What was recorded is packed just as before.
+pub fn full_stays_full(take recorder: Recorder, refused: Reading, later: [Reading]) -> Bool {
+  claim result
+
+  before = copy recorder
+  recorder.record(refused) catch _ {
+    for reading in later {
+      invariant identical(recorder, before)
+
+      recorder.record(reading) catch _ { continue }
+      return false
+    }
+
+    return recorder.pack() == before.pack()
+  }
+
+  true
+}
