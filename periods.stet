@@ -23,8 +23,54 @@ pub data Period {
 // Lists the periods that were too cold, too warm or not measured, in order. A gap is never filled
 // in by guessing, so the list is empty only if the whole trip was measured and within the range.
 pub fn Trip.periods_outside(self, allowed: AllowedRange, delivered: Moment) -> List<Period> {
+  claim terminates
+
+  // Every reading that's missed or out of range is in a period.
+  claim every index, reading in @readings {
+    is_fine(reading, allowed) or any period in result { period.has(index) }
+  }
+
+  // A trip is called fine exactly when it was measured up to delivery, and always within the range.
+  claim result.is_empty()
+    == ((every reading in @readings { is_fine(reading, allowed) })
+      and delivered <= @schedule.time_of(@readings.size))
+
+  // Each period tells the truth, and they're in order and don't overlap.
+  claim every period in result {
+    @is_true_period(period, allowed) or @is_true_ending(period, delivered)
+  }
+
+  claim every at in 1..result.size {
+    result[at - 1].first + result[at - 1].count <= result[at].first
+  }
+
+  // If the readings end before delivery, the list says so.
+  claim if @schedule.time_of(@readings.size) < delivered {
+    result.last() is some(last) and @is_true_ending(last, delivered)
+  }
+
   var periods = List<Period>(), index = 0
   while index < @readings.size {
+    invariant 0 <= index <= @readings.size
+    invariant every period in periods {
+      @is_true_period(period, allowed) and period.first + period.count <= index
+    }
+
+    invariant every at in 1..periods.size {
+      periods[at - 1].first + periods[at - 1].count <= periods[at].first
+    }
+
+    invariant every earlier in 0..index {
+      is_fine(@readings[earlier], allowed) or any period in periods { period.has(earlier) }
+    }
+
+    invariant periods.is_empty()
+      == every earlier in 0..index { is_fine(@readings[earlier], allowed) }
+    invariant index == 0
+      or index == @readings.size
+      or not same_concern(@readings[index - 1], @readings[index], allowed)
+    decreases @readings.size - index
+
     if concern_of(@readings[index], allowed) is some(concern) {
       period = @period_from(index, concern, allowed)
       index += period.count
@@ -60,8 +106,17 @@ fn concern_of(reading: Reading, allowed: AllowedRange) -> Concern? {
 
 // The period that begins at `first`, and lasts for as long as the readings have the same concern.
 fn Trip.period_from(self, first: Size, concern: Concern, allowed: AllowedRange) -> Period {
+  proved require first < @readings.size and shows(@readings[first], concern, allowed)
+  proved require first == 0 or not shows(@readings[first - 1], concern, allowed)
+
+  claim result.first == first and result.concern == concern and @is_true_period(result, allowed)
+
   var next = first, worst: Temperature? = none
   while next < @readings.size and concern_of(@readings[next], allowed) == concern {
+    invariant first <= next <= @readings.size
+    invariant every index in first..next { shows(@readings[index], concern, allowed) }
+    invariant @is_worst(worst, concern, first, next)
+
     if @readings[next] is :measured(now) {
       so_far = worst else now.temperature
       worst = if concern == :too_cold {
@@ -76,4 +131,65 @@ fn Trip.period_from(self, first: Size, concern: Concern, allowed: AllowedRange) 
 
   start = @schedule.time_of(first)
   Period { concern, start, end: @schedule.time_of(next), first, count: next - first, worst }
+}
+
+// The claims above are written in terms of these definitions, which are never compiled.
+
+spec fn is_fine(reading: Reading, allowed: AllowedRange) -> Bool {
+  reading is :measured(now) and allowed.low <= now.temperature <= allowed.high
+}
+
+spec fn shows(reading: Reading, concern: Concern, allowed: AllowedRange) -> Bool {
+  match concern {
+    :too_cold => reading is :measured(now) and now.temperature < allowed.low
+    :too_warm => reading is :measured(now) and now.temperature > allowed.high
+    :missed => reading is :missed
+    :unrecorded => false
+  }
+}
+
+spec fn same_concern(a: Reading, b: Reading, allowed: AllowedRange) -> Bool {
+  (shows(a, :too_cold, allowed) and shows(b, :too_cold, allowed))
+    or (shows(a, :too_warm, allowed) and shows(b, :too_warm, allowed))
+    or (a is :missed and b is :missed)
+}
+
+spec fn Period.has(self, index: Int) -> Bool { @first <= index < @first + @count }
+
+// All of its readings show its concern, those on either side don't, and it has their times.
+spec fn Trip.is_true_period(self, period: Period, allowed: AllowedRange) -> Bool {
+  next = period.first + period.count
+  period.first < next <= @readings.size
+    and (every index in period.first..next { shows(@readings[index], period.concern, allowed) })
+    and (period.first == 0 or not shows(@readings[period.first - 1], period.concern, allowed))
+    and (next == @readings.size or not shows(@readings[next], period.concern, allowed))
+    and period.start == @schedule.time_of(period.first)
+    and period.end == @schedule.time_of(next)
+    and @is_worst(period.worst, period.concern, period.first, next)
+}
+
+// It's one of the temperatures in `first..next`, and none is further out.
+spec fn Trip.is_worst(self, worst: Temperature?, concern: Concern, first: Int, next: Int) -> Bool {
+  require 0 <= first <= next <= @readings.size
+
+  temperature = worst else return concern == :missed or first == next
+  (any index in first..next {
+    @readings[index] is :measured(now) and now.temperature == temperature
+  })
+    and every index in first..next {
+      @readings[index] is :measured(now)
+        and if concern == :too_cold {
+          now.temperature >= temperature
+        } else {
+          now.temperature <= temperature
+        }
+    }
+}
+
+spec fn Trip.is_true_ending(self, period: Period, delivered: Moment) -> Bool {
+  period.concern == :unrecorded
+    and period.start == @schedule.time_of(@readings.size)
+    and period.start < period.end
+    and period.end == delivered
+    and period.count == 0
 }
