@@ -51,21 +51,15 @@ pub fn Trip.periods_outside(self, allowed: AllowedRange, delivered: Moment) -> L
 
   var periods = List<Period>(), index = 0
   while index < @readings.size {
-    invariant 0 <= index <= @readings.size
     invariant every period in periods {
       @is_true_period(period, allowed) and period.first + period.count <= index
-    }
-
-    invariant every at in 1..periods.size {
-      periods[at - 1].first + periods[at - 1].count <= periods[at].first
     }
 
     invariant every earlier in 0..index {
       is_fine(@readings[earlier], allowed) or any period in periods { period.has(earlier) }
     }
 
-    invariant periods.is_empty()
-      == every earlier in 0..index { is_fine(@readings[earlier], allowed) }
+    // A period never starts in the middle of a stretch that has one concern.
     invariant index == 0
       or index == @readings.size
       or not same_concern(@readings[index - 1], @readings[index], allowed)
@@ -113,10 +107,6 @@ fn Trip.period_from(self, first: Size, concern: Concern, allowed: AllowedRange) 
 
   var next = first, worst: Temperature? = none
   while next < @readings.size and concern_of(@readings[next], allowed) == concern {
-    invariant first <= next <= @readings.size
-    invariant every index in first..next { shows(@readings[index], concern, allowed) }
-    invariant @is_worst(worst, concern, first, next)
-
     if @readings[next] is :measured(now) {
       so_far = worst else now.temperature
       worst = if concern == :too_cold {

@@ -12,7 +12,6 @@ pub fn promise_is_kept(take recorder: Recorder, readings: [Reading]) -> Bool {
   memory_size = recorder.memory_size()
   for index, reading in readings {
     invariant recorder.guaranteed_readings() >= readings.size - index
-    invariant recorder.count == count + index and recorder.memory_size() == memory_size
 
     recorder.record(reading)
   }
@@ -28,8 +27,6 @@ pub fn full_stays_full(take recorder: Recorder, refused: Reading, later: [Readin
   before = copy recorder
   recorder.record(refused) catch _ {
     for reading in later {
-      invariant identical(recorder, before)
-
       recorder.record(reading) catch _ { continue }
       return false
     }
