@@ -35,6 +35,9 @@ pub fn Predictor.new() -> Predictor {
 }
 
 pub fn Predictor.encode(self, reading: Reading) -> Code {
+  // Whatever the statistics are, a code reads back as its reading.
+  tested claim @decode(result.bits) == (Decoded.reading(reading), result.width)
+
   :measured(now) = reading else return Code { bits: 0b1000, width: 4 }
   (temperature, jolt) = @folded_differences(now)
   (temperature_k, jolt_k) = @parameters(now.lid)
