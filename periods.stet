@@ -107,6 +107,8 @@ fn Trip.period_from(self, first: Size, concern: Concern, allowed: AllowedRange) 
 
   var next = first, worst: Temperature? = none
   while next < @readings.size and concern_of(@readings[next], allowed) == concern {
+    decreases @readings.size - next
+
     if @readings[next] is :measured(now) {
       so_far = worst else now.temperature
       worst = if concern == :too_cold {

@@ -73,7 +73,7 @@ pub fn Recorder.guaranteed_time(self) -> Duration { @schedule.interval * @guaran
 pub inline fn Recorder.record(edit self, reading: Reading) fails Full {
   claim fails == ((old self).guaranteed_readings() == 0)
   claim if fails { identical(self, old self) } else { @count == old @count + 1 }
-  claim @guaranteed_readings() >= (old self).guaranteed_readings() - 1
+  claim 0 <= (old self).guaranteed_readings() - @guaranteed_readings() <= 1
   claim @memory_size() == (old self).memory_size() and @schedule == old @schedule
   claim never allocates
 

@@ -1,0 +1,22 @@
+test "the longest trip that four kilobytes hold comes back, and its end is reported" {
+  start = Moment.from_seconds(1_800_000_000)
+  var recorder = Recorder(4096, Schedule { start, interval: 1s })
+  steady = Reading.measured(Measurement { temperature: 45 })
+  while recorder.guaranteed_time() > 0s { recorder.record(steady) }
+  expect recorder.record(steady) fails Full {}
+
+  packed = recorder.pack()
+  unpacked = Trip.unpack(packed)
+  expect packed.size <= 4096 and recorder.count > 2_000_000
+  expect unpacked.readings == List.filled(recorder.count, steady)
+
+  delivered = start + 24h * 30
+  periods = unpacked.periods_outside(AllowedRange { low: 20, high: 80 }, delivered)
+  expect periods.map(period => (period.concern, period.start, period.end))
+    == [(Concern.unrecorded, start + 1s * recorder.count, delivered)]
+}
+
+test "failures say what went wrong" {
+  expect "{Full {}}" == "the trip memory is full"
+  expect "{Damaged.unknown_version(255)}" == "the trip's format is version 255, and not 1"
+}
