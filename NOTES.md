@@ -12,3 +12,12 @@
 4. Recording never takes more memory than I gave the logger, and the packed trip is never larger than that.
 5. Every reading outside the allowed range is in the list of periods, and a trip is never called fine if part of it wasn't measured.
 6. A damaged memory is refused, and never crashes the program that unpacks it.
+
+## Other rules
+- The memory counts as full once the worst possible reading wouldn't fit, even if a calm one would. Up to nine bytes can go unused.
+- The promise never rises, and each accepted reading lowers it by one at most.
+- A reading stands for the time from when it's due until the next is. So a period ends when the first reading after it is due.
+- Missed readings between two warm ones split them into two periods.
+- A delivery time before the end of the readings hides none of them.
+- A damaged trip is refused whole, and so is one with extra bytes after it. Nothing is salvaged.
+- A recorder can't be resumed from packed bytes. After a restart, the caller begins a new trip.
