@@ -55,6 +55,7 @@ pub fn Trip.periods_outside(self, allowed: AllowedRange, delivered: Moment) -> L
       @is_true_period(period, allowed) and period.first + period.count <= index
     }
 
+    // Nothing so far has been left out.
     invariant every earlier in 0..index {
       is_fine(@readings[earlier], allowed) or any period in periods { period.has(earlier) }
     }
