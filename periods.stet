@@ -101,12 +101,17 @@ fn concern_of(reading: Reading, allowed: AllowedRange) -> Concern? {
 
 // The period that begins at `first`, and lasts for as long as the readings have the same concern.
 fn Trip.period_from(self, first: Size, concern: Concern, allowed: AllowedRange) -> Period {
-  proved require first < @readings.size and shows(@readings[first], concern, allowed)
+  require first < @readings.size
+  proved require shows(@readings[first], concern, allowed)
   proved require first == 0 or not shows(@readings[first - 1], concern, allowed)
 
+  // This is why the caller's loop ends. `stet add` only uses claims that are quick to prove, so it
+  // stands apart from the one below, and `next` starts after `first`.
+  claim result.count > 0
   claim result.first == first and result.concern == concern and @is_true_period(result, allowed)
 
-  var next = first, worst: Temperature? = none
+  var next = first + 1
+  var worst: Temperature? = if @readings[first] is :measured(now) { now.temperature } else { none }
   while next < @readings.size and concern_of(@readings[next], allowed) == concern {
     decreases @readings.size - next
 
