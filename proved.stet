@@ -19,6 +19,25 @@ pub fn promise_is_kept(take recorder: Recorder, readings: [Reading]) -> Bool {
   recorder.count == count + readings.size and recorder.pack().size <= memory_size
 }
 
+// The memory never fills up before the promised time has passed: a reading that falls due within
+// that time is accepted, whatever came before it.
+pub fn promised_time_is_kept(take recorder: Recorder, readings: [Reading]) -> Bool {
+  claim succeeds and result
+
+  schedule = recorder.schedule
+  deadline = schedule.time_of(recorder.count) + recorder.guaranteed_time()
+  spec limit = recorder.count + recorder.guaranteed_readings()
+  for reading in readings {
+    invariant recorder.schedule == schedule
+    invariant recorder.count + recorder.guaranteed_readings() >= limit
+
+    if schedule.time_of(recorder.count) >= deadline { break }
+    recorder.record(reading)
+  }
+
+  true
+}
+
 // No reading is accepted after one was refused, so the trip has no hidden hole that would put later
 // readings at the wrong times. What was recorded is packed just as before.
 pub fn full_stays_full(take recorder: Recorder, refused: Reading, later: [Reading]) -> Bool {

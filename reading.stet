@@ -15,5 +15,10 @@ pub type Reading = measured(Measurement) | missed
 // next.
 pub data Schedule { start: Moment, interval: Duration } where interval > 0s
 
-// When the reading with this index is due.
-pub fn Schedule.time_of(self, index: Size) -> Moment { @start + @interval * index }
+// When the reading with this index is due. A Moment stops at 2^59 microseconds, which is about
+// 18,000 years from now.
+pub fn Schedule.time_of(self, index: Size) -> Moment {
+  claim result.micros() == min(@start.micros() + index * @interval.micros(), 1 << 59)
+
+  @start + @interval * index
+}

@@ -64,7 +64,12 @@ pub fn Recorder.memory_size(self) -> Size { @memory.size }
 pub fn Recorder.guaranteed_readings(self) -> Int { @spare_bits / worst_bits }
 
 // The time that those readings cover, from when the next one is due.
-pub fn Recorder.guaranteed_time(self) -> Duration { @schedule.interval * @guaranteed_readings() }
+pub fn Recorder.guaranteed_time(self) -> Duration {
+  // It's exact, up to the longest Duration, which is about 36,000 years.
+  claim result.micros() == min(@guaranteed_readings() * @schedule.interval.micros(), 1 << 60)
+
+  @schedule.interval * @guaranteed_readings()
+}
 
 // Adds the reading that's due next, which has to be `:missed` if there wasn't one.
 //

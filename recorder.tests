@@ -19,6 +19,11 @@ test "four kilobytes guarantee over 19 hours of a reading a minute" {
   expect recorder.guaranteed_time() == 19h + 24m
 }
 
+test "the guaranteed time is an interval for each guaranteed reading" {
+  (interval, time) = each((1us, 1164us), (1500ms, 1746s), (59s, 68_676s), (24h, 24h * 1164))
+  expect Recorder(4096, Schedule { ..every_minute(), interval }).guaranteed_time() == time
+}
+
 test "the smallest memory holds an empty trip" {
   var recorder = Recorder(22, every_minute())
   expect recorder.guaranteed_time() == 0s
