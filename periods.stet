@@ -42,9 +42,11 @@ pub fn Trip.periods_outside(self, allowed: AllowedRange, delivered: Moment) -> L
 
   claim every at in 1..result.size {
     result[at - 1].first + result[at - 1].count <= result[at].first
+      and result[at - 1].end <= result[at].start
   }
 
-  // If the readings end before delivery, the list says so.
+  // If the readings end before delivery, the list says so once, at its end.
+  claim every at in 0..result.size - 1 { result[at].concern != :unrecorded }
   claim if @schedule.time_of(@readings.size) < delivered {
     result.last() is some(last) and @is_true_ending(last, delivered)
   }
@@ -189,5 +191,7 @@ spec fn Trip.is_true_ending(self, period: Period, delivered: Moment) -> Bool {
     and period.start == @schedule.time_of(@readings.size)
     and period.start < period.end
     and period.end == delivered
+    and period.first == @readings.size
     and period.count == 0
+    and period.worst is none
 }

@@ -50,7 +50,7 @@ test "a warm reading is listed even if its time is beyond the end of the clock" 
 // With so few temperatures, neighbors often have the same concern.
 type Level = Int where 0 <= it <= 10
 
-test "the periods agree with grouping the readings" (levels: List<Level?>) {
+test "the periods agree with grouping the readings" (levels: List<Level?>, minutes_late: i8) {
   readings = levels.map(level => if level is some(n) { measured(i16(10 * n)) } else { :missed })
   var expected = List<Period>(), first = 0
   for group in levels.chunks_by(level => level.map(n => Int(n > 8) - Int(n < 2))) {
@@ -65,5 +65,10 @@ test "the periods agree with grouping the readings" (levels: List<Level?>) {
     first += group.size
   }
 
-  expect periods_of(readings, minute(readings.size)) == expected
+  delivered = minute(readings.size + minutes_late)
+  if minutes_late > 0 {
+    expected.push(Period { ..period(:unrecorded, first, 0), end: delivered })
+  }
+
+  expect periods_of(readings, delivered) == expected
 }

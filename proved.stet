@@ -1,6 +1,6 @@
 // Laws about several calls. This file is only here for its proofs, and users can't import it.
 
-import ./coolbox { Reading, Recorder }
+import ./coolbox { AllowedRange, Reading, Recorder, Trip }
 
 // The promised readings are all accepted, whatever they are, and the trip still fits.
 pub fn promise_is_kept(take recorder: Recorder, readings: [Reading]) -> Bool {
@@ -54,4 +54,25 @@ pub fn full_stays_full(take recorder: Recorder, refused: Reading, later: [Readin
   }
 
   true
+}
+
+// Take any moment between the start and delivery. It's in a listed period unless the reading that
+// stands for it was measured and within the range, and then it's in none. This works out which
+// reading that is by itself, so it doesn't rely on `time_of` or on a period's `first` and `count`.
+pub proof fn every_moment_is_accounted_for(
+  trip: Trip,
+  allowed: AllowedRange,
+  delivered: Moment,
+  moment: Moment,
+) {
+  require trip.schedule.start <= moment < delivered
+
+  spec index = (moment.micros() - trip.schedule.start.micros()) / trip.schedule.interval.micros()
+  spec was_fine = index < trip.readings.size
+    and trip.readings[index] is :measured(now)
+    and allowed.low <= now.temperature <= allowed.high
+
+  claim was_fine != any period in trip.periods_outside(allowed, delivered) {
+    period.start <= moment < period.end
+  }
 }
