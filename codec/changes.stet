@@ -12,6 +12,7 @@
 
 import ../reading { Lid, Measurement, Reading }
 import ./rice
+import ./words
 
 // The width of the plain values with their prefix. No code is wider.
 pub const max_width = 27
@@ -35,9 +36,6 @@ pub fn Predictor.new() -> Predictor {
 }
 
 pub fn Predictor.encode(self, reading: Reading) -> Code {
-  // Whatever the statistics are, a code reads back as its reading.
-  tested claim @decode(result.bits) == (Decoded.reading(reading), result.width)
-
   :measured(now) = reading else return Code { bits: 0b1000, width: 4 }
   (temperature, jolt) = @folded_differences(now)
   (temperature_k, jolt_k) = @parameters(now.lid)
@@ -117,5 +115,60 @@ fn decode_plain(bits: u64) -> Measurement {
     temperature: i16.wrap(bits >> 2),
     jolt: u8.wrap(bits >> 18),
     lid: if (bits >> 26) & 1 == 1 { :open } else { :closed },
+  }
+}
+
+// Whatever the statistics are, and whatever follows it, a code reads back as its reading.
+pub proof fn reads_back(word: u64, predictor: Predictor, reading: Reading) {
+  spec code = predictor.encode(reading)
+
+  claim words.fits(code.bits, code.width)
+  claim if words.starts_with(word, code.bits, code.width) {
+    predictor.decode(word) == (Decoded.reading(reading), code.width)
+  }
+
+  if reading is :measured(now) {
+    if code.width == max_width {
+      plain_reads_back(word, now)
+    } else {
+      differences_read_back(word, predictor, now)
+    }
+  }
+}
+
+proof fn plain_reads_back(word: u64, now: Measurement) {
+  spec code = encode_plain(now)
+
+  claim words.fits(code.bits, max_width)
+  claim if words.starts_with(word, code.bits, max_width) {
+    word.trailing_zeros() == 1 and decode_plain(word) == now
+  }
+}
+
+proof fn differences_read_back(word: u64, predictor: Predictor, now: Measurement) {
+  spec code = predictor.encode(:measured(now))
+
+  require code.width < max_width
+
+  claim words.fits(code.bits, code.width)
+  claim if words.starts_with(word, code.bits, code.width) {
+    predictor.decode(word) == (Decoded.reading(:measured(now)), code.width)
+  }
+
+  (temperature, jolt) = predictor.folded_differences(now)
+  (temperature_k, jolt_k) = predictor.parameters(now.lid)
+  temperature_at = if now.lid == predictor.latest.lid { 1 } else { 3 }
+  temperature_width = rice.width(temperature, temperature_k)
+  jolt_at = temperature_at + temperature_width
+  prefix = u64(1) << (temperature_at - 1)
+  temperature_bits = rice.encode(temperature, temperature_k)
+  first_two = prefix | (temperature_bits <<% temperature_at)
+
+  words.joined(word, prefix, temperature_at, temperature_bits, temperature_width)
+  words.joined(word, first_two, jolt_at, rice.encode(jolt, jolt_k), rice.width(jolt, jolt_k))
+  if words.starts_with(word, code.bits, code.width) {
+    prove word.trailing_zeros() == temperature_at - 1
+    rice.reads_back(word >> temperature_at, temperature, temperature_k)
+    rice.reads_back(word >> jolt_at, jolt, jolt_k)
   }
 }
