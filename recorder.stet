@@ -3,6 +3,7 @@
 import ./codec/changes { Predictor }
 import ./codec/layout
 import ./codec/runs { Runs }
+import ./codec/stream
 import ./reading { Reading, Schedule }
 
 // The most that one reading can take: a bit to end the run before it, and its plain values.
@@ -96,7 +97,7 @@ pub fn Recorder.pack(self) -> List<u8> {
   width = run_width + changes.end_of_trip.width
 
   var image = copy @memory[..(@position + width).ceil_div(8) + layout.trailer_size]
-  store_bits(edit image, @position, bits)
+  stream.store(edit image, @position, bits)
   layout.seal(edit image, @schedule)
   image
 }
@@ -119,19 +120,10 @@ fn Recorder.add_change(edit self, reading: Reading) {
 
   (run_bits, run_width) = @runs.finish(@predictor.latest.lid)
   change = @predictor.encode(reading)
-  store_bits(edit @memory, @position, run_bits | (change.bits <<% run_width))
+  stream.store(edit @memory, @position, run_bits | (change.bits <<% run_width))
   @position += run_width + change.width
   @spare_bits -= 1 + change.width  // The rest of the run's ending was set aside earlier.
   @predictor.learn(reading)
   @previous = reading
   @count += 1
-}
-
-// Writes up to 57 bits with a single store, which keeps the bits before them and clears those
-// after.
-fn store_bits(edit memory: [u8], position: Int, bits: u64) {
-  require 0 <= position, position / 8 + 8 <= memory.size
-
-  at = position / 8
-  memory.store_le64(at, u64(memory[at]) | (bits <<% (position % 8)))
 }

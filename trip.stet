@@ -5,6 +5,7 @@ part periods
 import ./codec/changes { Predictor }
 import ./codec/layout { Damaged }
 import ./codec/runs { Runs }
+import ./codec/stream
 import ./reading { Reading, Schedule, Temperature }
 
 // `readings[i]` was due at `schedule.time_of(i)`.
@@ -34,7 +35,7 @@ fn decode(image: [u8]) -> List<Reading>? {
     decreases end - position
 
     // One load is enough for the end of a run and the change after it.
-    bits = image.load_le64(position / 8) >> (position % 8)
+    bits = stream.load(image, position)
     repeats = run_coder.decode(bits, predictor.latest.lid)
     readings.grow_by(repeats.count, previous)
     position += repeats.width

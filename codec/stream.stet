@@ -1,0 +1,101 @@
+// Stores and loads codes at any bit of a memory, lowest bit first.
+
+import cursor/low_bits { bit_at }
+import ./words
+
+// A store or a load starts at a whole byte, so up to seven of its 64 bits come before the position.
+const max_width = 57
+
+// Writes a code with a single store, into a memory that's all zeros from `position` on.
+pub fn store(edit memory: [u8], position: Int, bits: u64) {
+  require 0 <= position, position / 8 + 8 <= memory.size
+
+  claim every width in 0..=max_width {
+    if is_clear_from(old memory, position) and words.fits(bits, width) {
+      same_bits(memory, old memory, 0, position)
+        and has_code(memory, position, bits, width)
+        and is_clear_from(memory, position + width)
+    }
+  } by {
+    no_bits_above(bits, width)
+    stored_bits(old memory, memory, position, bits)
+  }
+
+  at = position / 8
+  memory.store_le64(at, u64(memory[at]) | (bits <<% (position % 8)))
+}
+
+// Returns the bits from `position` on, of which at least `max_width` are the memory's.
+pub fn load(memory: [u8], position: Int) -> u64 {
+  require 0 <= position, position / 8 + 8 <= memory.size
+
+  memory.load_le64(position / 8) >> (position % 8)
+}
+
+pub spec fn has_code(memory: [u8], position: Int, bits: u64, width: Int) -> Bool {
+  words.fits(bits, width)
+    and every i in 0..width { bit_at(memory, position + i) == Int(has_bit(bits, i)) }
+}
+
+pub spec fn is_clear_from(memory: [u8], position: Int) -> Bool {
+  every i in position..8 * memory.size { bit_at(memory, i) == 0 }
+}
+
+pub spec fn same_bits(a: [u8], b: [u8], start: Int, end: Int) -> Bool {
+  every i in start..end { bit_at(a, i) == bit_at(b, i) }
+}
+
+// A load begins with the code that's at its position.
+pub proof fn loads_code(memory: [u8], position: Int, bits: u64, width: Int) {
+  require 0 <= position, position / 8 + 8 <= memory.size
+  require has_code(memory, position, bits, width), width <= max_width
+
+  claim words.starts_with(load(memory, position), bits, width)
+
+  low_bits.shifted_load_matches(memory, position)
+  low_bits.field_is_number(load(memory, position), memory, position, 0, width)
+  low_bits.field_is_number(bits, memory, position, 0, width)
+}
+
+// What `store` does to each bit of the memory, given what it does to the bytes.
+proof fn stored_bits(before: [u8], after: [u8], position: Int, bits: u64) {
+  require 0 <= position, position / 8 + 8 <= before.size, after.size == before.size
+  require is_clear_from(before, position), words.fits(bits, max_width)
+
+  spec at = position / 8
+  spec word = u64(before[at]) | (bits <<% (position % 8))
+
+  require has_le64(after, at, word)
+  require every i in 0..after.size { at <= i < at + 8 or after[i] == before[i] }
+
+  claim every i in 0..8 * after.size {
+    bit_at(after, i)
+      == if i < position { bit_at(before, i) } else { Int(has_bit(bits, i - position)) }
+  } by {
+    low_bits.stored_word_matches(word, after, at)
+    no_bits_above(bits, max_width)
+    if i / 8 < at or i / 8 >= at + 8 {
+      prove after[i / 8] == before[i / 8]
+      prove bit_at(after, i) == bit_at(before, i)
+    } else {
+      prove bit_at(after, i) == Int(has_bit(word, i - 8 * at))
+      merged_bit(before[at], bits, position % 8, i - 8 * at)
+      prove Int(has_bit(u64(before[at]), i - 8 * at))
+        == if i / 8 == at { bit_at(before, i) } else { 0 }
+    }
+  }
+}
+
+proof fn merged_bit(byte: u8, bits: u64, shift: Int, i: Int) {
+  require 0 <= shift < 8, 0 <= i < 64
+
+  claim has_bit(u64(byte) | (bits <<% shift), i)
+    == (has_bit(u64(byte), i) or has_bit(bits, i - shift))
+}
+
+proof fn no_bits_above(bits: u64, width: Int) {
+  require words.fits(bits, width)
+
+  claim every i in width..64 { not has_bit(bits, i) }
+  claim every wider in width..64 { words.fits(bits, wider) }
+}
