@@ -4,6 +4,7 @@ import ./codec/changes { Predictor }
 import ./codec/layout
 import ./codec/runs { Runs }
 import ./codec/stream
+import ./codec/trace
 import ./reading { Reading, Schedule }
 
 // The most that one reading can take: a bit to end the run before it, and its plain values.
@@ -23,7 +24,8 @@ Full is Shown {
 
 pub type Recorder {
   pub readonly schedule: Schedule,
-  pub readonly count: Int,  // How many readings it has accepted.
+  pub readonly count: Int,                          // How many readings it has accepted.
+  pub readonly accepted: ProofOnly<List<Reading>>,  // Only claims read it, so it takes no memory.
   memory: List<u8>,
   position: Int,    // Of the next bit to write.
   spare_bits: Int,  // Those that are neither used nor set aside.
@@ -39,9 +41,16 @@ pub type Recorder {
   // A bit stands for only so many readings, so the count can't overflow.
   claim 0 <= @count <= runs.max_block * @position + @runs.pending
 
+  // The memory has the codes of the accepted readings, and nothing after them.
+  claim @accepted.size == @count
+  claim trace.has_readings(@memory, @accepted) and stream.is_clear_from(@memory, @position)
+  claim trace.state_after(@accepted)
+    == trace.State { position: @position, previous: @previous, predictor: @predictor, runs: @runs }
+
 // Allocates the memory, so that recording doesn't have to.
 pub fn Recorder.new(memory_size: MemorySize, schedule: Schedule) -> Recorder {
   claim result.memory_size() == memory_size and result.count == 0 and result.schedule == schedule
+  claim result.accepted == []
 
   // The promise isn't an empty one: after 22 bytes, there's a reading for every three and a half.
   claim result.guaranteed_readings() == (8 * (memory_size - 22) + 3) / 28
@@ -50,6 +59,7 @@ pub fn Recorder.new(memory_size: MemorySize, schedule: Schedule) -> Recorder {
   Recorder {
     schedule,
     count: 0,
+    accepted: proof_only([]),
     memory: List.filled(memory_size, u8(0)),
     position: 8 * layout.header_size,
     spare_bits: 8 * (memory_size - layout.header_size - layout.trailer_size) - ending_bits,
@@ -79,6 +89,7 @@ pub fn Recorder.guaranteed_time(self) -> Duration {
 pub inline fn Recorder.record(edit self, reading: Reading) fails Full {
   claim fails == ((old self).guaranteed_readings() == 0)
   claim if fails { identical(self, old self) } else { @count == old @count + 1 }
+  claim if succeeds { @accepted == old @accepted + [reading] }
   claim 0 <= (old self).guaranteed_readings() - @guaranteed_readings() <= 1
   claim @memory_size() == (old self).memory_size() and @schedule == old @schedule
   claim never allocates
@@ -112,11 +123,13 @@ inline fn Recorder.add_repeat(edit self) {
     @spare_bits -= 1 + @runs.bits_owed() - owed
   }
 
+  proof trace.reading_is_added(@memory, @memory, @accepted, @previous)
+  @accepted = proof_only(@accepted + [@previous])
   @count += 1
 }
 
 fn Recorder.add_change(edit self, reading: Reading) {
-  proved require @spare_bits >= worst_bits
+  proved require @spare_bits >= worst_bits, reading != @previous
 
   (run_bits, run_width) = @runs.finish(@predictor.latest.lid)
   change = @predictor.encode(reading)
@@ -125,5 +138,14 @@ fn Recorder.add_change(edit self, reading: Reading) {
   @spare_bits -= 1 + change.width  // The rest of the run's ending was set aside earlier.
   @predictor.learn(reading)
   @previous = reading
+
+  proof {
+    state = trace.state_after(@accepted)
+    changes.reads_back(0, state.predictor, reading)
+    trace.run_and_code_split(0, state, change)
+    trace.reading_is_added(old @memory, @memory, @accepted, reading)
+  }
+
+  @accepted = proof_only(@accepted + [reading])
   @count += 1
 }

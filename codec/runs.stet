@@ -17,6 +17,8 @@ pub type Runs { by_lid: [Exponent; 2], pub readonly pending: Int } where 0 <= pe
 
 pub fn Runs.new() -> Runs { Runs { by_lid: [0, 0], pending: 0 } }
 
+pub spec fn Runs.block_size(self, lid: Lid) -> Int { 1 << @by_lid[Int(lid)] }
+
 // Counts a repeat. Returns true if that fills a block, for which the caller has to write a 0.
 pub fn Runs.repeat(edit self, lid: Lid) -> Bool {
   if @pending + 1 < 1 << @by_lid[Int(lid)] {
