@@ -102,14 +102,33 @@ pub inline fn Recorder.record(edit self, reading: Reading) fails Full {
 // at any time, and recording can go on afterward.
 pub fn Recorder.pack(self) -> List<u8> {
   claim result.size <= @memory_size()
+  claim trace.has_trip(result, @accepted) and layout.unseal(result) == @schedule
 
   (run_bits, run_width) = @runs.ending(@predictor.latest.lid)
   bits = run_bits | (changes.end_of_trip.bits <<% run_width)
   width = run_width + changes.end_of_trip.width
 
   var image = copy @memory[..(@position + width).ceil_div(8) + layout.trailer_size]
+  proof {
+    stream.same_bytes_have_same_bits(image, @memory, 0, image.size)
+    trace.run_and_code_split(0, trace.state_after(@accepted), changes.end_of_trip)
+    prove stream.is_clear_from(image, @position)
+  }
+
   stream.store(edit image, @position, bits)
+  spec unsealed = image
+  prove stream.has_code(image, @position, bits, width)
   layout.seal(edit image, @schedule)
+  proof {
+    stream.same_bytes_have_same_bits(
+      image,
+      unsealed,
+      layout.header_size,
+      image.size - layout.trailer_size,
+    )
+    trace.readings_are_kept(@memory, image, @accepted)
+  }
+
   image
 }
 

@@ -39,6 +39,9 @@ Damaged is Shown {
 pub fn seal(edit image: [u8], schedule: Schedule) {
   require image.size >= header_size + trailer_size
 
+  claim if image.size > header_size + trailer_size { unseal(image) == schedule }
+  claim every i in header_size..image.size - trailer_size { image[i] == (old image)[i] }
+
   at = image.size - trailer_size
   image[0] = version
   image.store_le64(at, u64.wrap(schedule.start.micros()))

@@ -45,6 +45,12 @@ pub spec fn same_bits(a: [u8], b: [u8], start: Int, end: Int) -> Bool {
   every i in start..end { bit_at(a, i) == bit_at(b, i) }
 }
 
+pub proof fn same_bytes_have_same_bits(a: [u8], b: [u8], start: Int, end: Int) {
+  require 0 <= start, end <= a.size, end <= b.size, every i in start..end { a[i] == b[i] }
+
+  claim same_bits(a, b, 8 * start, 8 * end)
+}
+
 // A load begins with the code that's at its position.
 pub proof fn loads_code(memory: [u8], position: Int, bits: u64, width: Int) {
   require 0 <= position, position / 8 + 8 <= memory.size

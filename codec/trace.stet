@@ -59,6 +59,15 @@ pub spec fn has_readings(memory: [u8], readings: [Reading]) -> Bool {
   has_readings(memory, earlier) and stream.has_code(memory, state.position, bits, width)
 }
 
+// Whether the image has these readings, then the end of the trip, and then just room for a trailer.
+pub spec fn has_trip(image: [u8], readings: [Reading]) -> Bool {
+  state = state_after(readings)
+  (bits, width) = state.run_and(changes.end_of_trip)
+  has_readings(image, readings)
+    and stream.has_code(image, state.position, bits, width)
+    and image.size == (state.position + width + 7) / 8 + layout.trailer_size
+}
+
 // Whatever is written after the codes, or over the header, they're still there.
 pub proof fn readings_are_kept(before: [u8], after: [u8], readings: [Reading]) {
   require has_readings(before, readings)
