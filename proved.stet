@@ -1,6 +1,26 @@
 // Laws about several calls. This file is only here for its proofs, and users can't import it.
 
-import ./coolbox { AllowedRange, Reading, Recorder, Trip }
+import ./coolbox { AllowedRange, MemorySize, Reading, Recorder, Schedule, Trip }
+
+// Whatever is offered to a recorder, its trip unpacks to the schedule and just the readings that it
+// accepted, in order. That's so after any number of readings, and after the memory has filled up.
+pub fn accepted_readings_come_back(
+  memory_size: MemorySize,
+  schedule: Schedule,
+  offered: [Reading],
+) -> Bool {
+  claim succeeds and result
+
+  var recorder = Recorder(memory_size, schedule), accepted = List<Reading>()
+  for reading in offered {
+    invariant recorder.accepted == accepted and recorder.schedule == schedule
+
+    recorder.record(reading) catch _ { continue }
+    accepted.push(reading)
+  }
+
+  Trip.unpack(recorder.pack()) == Trip { schedule, readings: accepted }
+}
 
 // The promised readings are all accepted, whatever they are, and the trip still fits.
 pub fn promise_is_kept(take recorder: Recorder, readings: [Reading]) -> Bool {

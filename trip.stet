@@ -6,6 +6,7 @@ import ./codec/changes { Predictor }
 import ./codec/layout { Damaged }
 import ./codec/runs { Runs }
 import ./codec/stream
+import ./codec/trace
 import ./reading { Reading, Schedule, Temperature }
 
 // `readings[i]` was due at `schedule.time_of(i)`.
@@ -16,6 +17,13 @@ pub fn Trip.unpack(image: [u8]) -> Trip fails Damaged {
   claim terminates
   claim if succeeds { result.readings.size <= 512 * image.size }
 
+  // What a recorder packed is accepted, and gives just what was recorded.
+  claim every recorded: List<Reading> {
+    if trace.has_trip(image, recorded) and layout.unseal(image) returns schedule {
+      succeeds and result.readings == recorded and result.schedule == schedule
+    }
+  }
+
   schedule = layout.unseal(image)
   readings = decode(image) else fail :bad_codes
   Trip { schedule, readings }
@@ -24,6 +32,9 @@ pub fn Trip.unpack(image: [u8]) -> Trip fails Damaged {
 // Returns none unless the codes are valid, and end just before the trailer.
 fn decode(image: [u8]) -> List<Reading>? {
   claim if result is some(readings) { readings.size <= 512 * image.size }
+  claim every recorded: List<Reading> {
+    if trace.has_trip(image, recorded) { result == recorded }
+  }
 
   end = 8 * (image.size - layout.trailer_size)
   var readings = List<Reading>(), position = 8 * layout.header_size
@@ -32,6 +43,20 @@ fn decode(image: [u8]) -> List<Reading>? {
 
   while position < end {
     invariant position >= 0 and readings.size <= runs.max_block * position
+    invariant run_coder.pending == 0
+
+    // It's in the state that the recorder was in after the same readings.
+    invariant every recorded: List<Reading> {
+      if trace.has_trip(image, recorded) {
+        readings.is_prefix_of(recorded)
+          and trace.state_after(recorded[..readings.size])
+            == trace.State { position, previous, predictor, runs: run_coder }
+          and trace.reads_on(image, recorded, readings.size)
+      }
+    } by {
+      trace.reader_keeps_up(image, recorded, readings.size, readings.size)
+    }
+
     decreases end - position
 
     // One load is enough for the end of a run and the change after it.

@@ -136,6 +136,12 @@ pub proof fn reads_back(word: u64, predictor: Predictor, reading: Reading) {
   }
 }
 
+pub proof fn end_reads_back(word: u64, predictor: Predictor) {
+  claim if words.starts_with(word, end_of_trip.bits, end_of_trip.width) {
+    predictor.decode(word) == (Decoded.end_of_trip, end_of_trip.width)
+  }
+}
+
 proof fn plain_reads_back(word: u64, now: Measurement) {
   spec code = encode_plain(now)
 

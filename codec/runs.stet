@@ -6,6 +6,7 @@
 // readings. Each state of the lid has its own k.
 
 import ../reading { Lid }
+import ./words
 
 pub const max_exponent = 6
 pub const max_block = 1 << max_exponent
@@ -16,8 +17,6 @@ type Exponent = Int where 0 <= it <= max_exponent
 pub type Runs { by_lid: [Exponent; 2], pub readonly pending: Int } where 0 <= pending < max_block
 
 pub fn Runs.new() -> Runs { Runs { by_lid: [0, 0], pending: 0 } }
-
-pub spec fn Runs.block_size(self, lid: Lid) -> Int { 1 << @by_lid[Int(lid)] }
 
 // Counts a repeat. Returns true if that fills a block, for which the caller has to write a 0.
 pub fn Runs.repeat(edit self, lid: Lid) -> Bool {
@@ -73,4 +72,25 @@ fn Runs.raise(edit self, lid: Lid) {
 
 fn Runs.lower(edit self, lid: Lid) {
   if @by_lid[Int(lid)] > 0 { @by_lid[Int(lid)] -= 1 }
+}
+
+pub spec fn Runs.block_size(self, lid: Lid) -> Int { 1 << @by_lid[Int(lid)] }
+
+// All that a reader knows of a writer's state, since the pending repeats haven't been written.
+pub spec fn Runs.without_pending(self) -> Runs { Runs { ..self, pending: 0 } }
+
+// What `decode` would return.
+pub spec fn Runs.peek(self, word: u64, lid: Lid) -> Repeats {
+  var reader = self
+  reader.decode(word, lid)
+}
+
+// The end of a run reads back, whatever follows it.
+pub proof fn ending_reads_back(word: u64, writer: Runs, lid: Lid) {
+  spec ending = writer.ending(lid)
+
+  require writer.pending < writer.block_size(lid), words.starts_with(word, ending.0, ending.1)
+
+  claim writer.without_pending().peek(word, lid)
+    == Repeats { count: writer.pending, width: ending.1, is_last: true }
 }

@@ -1,6 +1,8 @@
 // Says which codes a list of readings is written as, and where. This is only for proofs: the
 // recorder is proved to write these codes, and the unpacker to read them back.
 
+part read_back
+
 import ../reading { Reading }
 import ./changes { Predictor }
 import ./layout

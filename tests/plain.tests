@@ -6,7 +6,7 @@ import crc
 import ../reading { Lid, Measurement, Reading, Schedule }
 import ../recorder { Recorder }
 import ../trip { Trip }
-import ./samples { Stretches, every_minute, readings_of }
+import ./samples { Stretch, Stretches, every_minute, readings_of }
 
 // Bits are kept as text, in the order that they're written.
 fn binary(number: Int, width: Int) -> Text {
@@ -110,6 +110,12 @@ test "any readings are packed as the plain version packs them" (trip: Trip) {
 }
 
 test "quiet and busy stretches are packed as the plain version packs them" (stretches: Stretches) {
+  check(readings_of(stretches), every_minute())
+}
+
+// Generated trips are short, and seldom have a change at any given count.
+test "a long busy trip is packed as the plain version packs it" {
+  stretches = List.filled_by(300, i => Stretch.noisy(255, 2 + i % 5, u32(i)))
   check(readings_of(stretches), every_minute())
 }
 
