@@ -1,5 +1,6 @@
 // Laws about several calls. This file is only here for its proofs, and users can't import it.
 
+import ./codec/layout
 import ./coolbox { AllowedRange, MemorySize, Reading, Recorder, Schedule, Trip }
 
 // Whatever is offered to a recorder, its trip unpacks to the schedule and just the readings that it
@@ -74,6 +75,32 @@ pub fn full_stays_full(take recorder: Recorder, refused: Reading, later: [Readin
   }
 
   true
+}
+
+// A packed trip is refused if any one of its bytes is changed.
+pub fn changed_trip_is_refused(recorder: Recorder, at: Size, byte: u8) -> Bool {
+  claim result
+
+  var image = recorder.pack()
+  if at >= image.size or image[at] == byte { return true }
+  proof layout.checksum_shows_change(image, at, byte)
+  image[at] = byte
+  is_refused(image)
+}
+
+// It's refused if any of its end is lost, or if anything comes after it.
+pub fn cut_or_extended_trip_is_refused(recorder: Recorder, image: [u8]) -> Bool {
+  claim result
+
+  packed = recorder.pack()
+  is_cut = image.size < packed.size and packed.starts_with(image)
+  is_extended = image.size > packed.size and image.starts_with(packed)
+  if is_cut or is_extended { is_refused(image) } else { true }
+}
+
+fn is_refused(image: [u8]) -> Bool {
+  _ = Trip.unpack(image) catch _ { return true }
+  false
 }
 
 // Take any moment between the start and delivery. It's in a listed period unless the reading that

@@ -18,10 +18,17 @@ pub fn Trip.unpack(image: [u8]) -> Trip fails Damaged {
   claim if succeeds { result.readings.size <= 512 * image.size }
 
   // What a recorder packed is accepted, and gives just what was recorded.
-  claim every recorded: List<Reading> {
+  claim every recorded: trace.Readings {
     if trace.has_trip(image, recorded) and layout.unseal(image) returns schedule {
       succeeds and result.readings == recorded and result.schedule == schedule
     }
+  }
+
+  // Only bytes with the right checksum are accepted, and never a trip that's cut short or has more
+  // after it, even if its checksum happens to be right.
+  claim if succeeds { layout.has_right_checksum(image) }
+  claim every packed: List<u8>, recorded: trace.Readings {
+    if trace.comes_from(image, packed, recorded) and image.size != packed.size { fails }
   }
 
   schedule = layout.unseal(image)
@@ -32,8 +39,10 @@ pub fn Trip.unpack(image: [u8]) -> Trip fails Damaged {
 // Returns none unless the codes are valid, and end just before the trailer.
 fn decode(image: [u8]) -> List<Reading>? {
   claim if result is some(readings) { readings.size <= 512 * image.size }
-  claim every recorded: List<Reading> {
-    if trace.has_trip(image, recorded) { result == recorded }
+  claim every packed: List<u8>, recorded: trace.Readings {
+    if trace.comes_from(image, packed, recorded) {
+      if image.size == packed.size { result == recorded } else { result is none }
+    }
   }
 
   end = 8 * (image.size - layout.trailer_size)
@@ -46,21 +55,26 @@ fn decode(image: [u8]) -> List<Reading>? {
     invariant run_coder.pending == 0
 
     // It's in the state that the recorder was in after the same readings.
-    invariant every recorded: List<Reading> {
-      if trace.has_trip(image, recorded) {
+    invariant every packed: List<u8>, recorded: trace.Readings {
+      if trace.comes_from(image, packed, recorded) {
         readings.is_prefix_of(recorded)
           and trace.state_after(recorded[..readings.size])
             == trace.State { position, previous, predictor, runs: run_coder }
-          and trace.reads_on(image, recorded, readings.size)
       }
-    } by {
-      trace.reader_keeps_up(image, recorded, readings.size, readings.size)
     }
 
     decreases end - position
 
     // One load is enough for the end of a run and the change after it.
     bits = stream.load(image, position)
+    prove every packed: List<u8>, recorded: trace.Readings {
+      if trace.comes_from(image, packed, recorded) {
+        trace.reads_on(bits, recorded, readings.size, packed.size)
+      }
+    } by {
+      trace.reader_keeps_up(image, packed, recorded, readings.size)
+    }
+
     repeats = run_coder.decode(bits, predictor.latest.lid)
     readings.grow_by(repeats.count, previous)
     position += repeats.width
@@ -75,6 +89,13 @@ fn decode(image: [u8]) -> List<Reading>? {
     readings.push(reading)
     predictor.learn(reading)
     previous = reading
+  }
+
+  // The codes ran out before the trip's end.
+  prove every packed: List<u8>, recorded: trace.Readings {
+    if trace.comes_from(image, packed, recorded) { image.size < packed.size }
+  } by {
+    trace.has_each_reading(packed, recorded, readings.size)
   }
 
   none

@@ -71,6 +71,15 @@ test "a trip that's cut short or has more after it is refused" {
   expect Trip.unpack(image + [0]) fails :wrong_checksum
 }
 
+// These extra bytes are a whole trailer, so only the codes can show that the trip ended earlier.
+test "extra bytes are refused even if they end in a right checksum" {
+  var image = packed(sample())
+  image.put_le64(0)
+  image.put_le64(1)
+  image.put_le32(crc.crc32(0, image))
+  expect Trip.unpack(image) fails :bad_codes
+}
+
 // The checksum stops nearly all damage, so the tests below have to forge one to get past it.
 fn forged(codes: [u8], start: u64 = 0, interval: u64 = 1) -> List<u8> {
   var image: List<u8> = [1]

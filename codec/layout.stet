@@ -51,6 +51,8 @@ pub fn seal(edit image: [u8], schedule: Schedule) {
 
 // Checks everything but the codes, and returns the schedule.
 pub fn unseal(image: [u8]) -> Schedule fails Damaged {
+  claim if succeeds { has_right_checksum(image) }
+
   if image.size <= header_size + trailer_size { fail :too_short }
   if image[0] != version { fail :unknown_version(image[0]) }
   at = image.size - trailer_size
@@ -60,4 +62,26 @@ pub fn unseal(image: [u8]) -> Schedule fails Damaged {
   interval = Duration.checked_from_micros(Int.wrap(image.load_le64(at + 8))) else fail :bad_schedule
   if interval <= 0s { fail :bad_schedule }
   Schedule { start, interval }
+}
+
+// Whether the last four bytes are the CRC-32 of all the others.
+pub spec fn has_right_checksum(image: [u8]) -> Bool {
+  at = image.size - 4
+  at >= 0 and image.load_le32(at) == crc.crc32_of(0, image[..at])
+}
+
+pub proof fn checksum_shows_change(image: [u8], at: Int, byte: u8) {
+  require has_right_checksum(image), 0 <= at < image.size, byte != image[at]
+
+  spec changed = image.with_item_at(at, byte)
+
+  claim not has_right_checksum(changed)
+
+  end = image.size - 4
+  if at < end {
+    crc.crc32_shows_change(0, image[..end], at, byte)
+    prove changed[..end] == image[..end].with_item_at(at, byte)
+  } else {
+    prove changed[..end] == image[..end]
+  }
 }

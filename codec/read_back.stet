@@ -2,14 +2,15 @@
 
 part of trace
 
+// The most bytes that a list can have, which a proof has to show before it loads from them.
+const max_size = 1 << 48
+
 // What one pass of the unpacker's loop finds, if it has read `done` of the trip's readings. That's
 // some repeats, and unless they fill a block, then the next change or the end of the trip.
-pub spec fn reads_on(image: [u8], trip: [Reading], done: Int) -> Bool {
+pub spec fn reads_on(word: u64, trip: [Reading], done: Int, packed_size: Int) -> Bool {
   require 0 <= done <= trip.size
 
   state = state_after(trip[..done])
-  if state.position >= 8 * (image.size - layout.trailer_size) { return false }
-  word = stream.load(image, state.position)
   var run_coder = state.runs, predictor = state.predictor
   repeats = run_coder.decode(word, predictor.latest.lid)
   next = done + repeats.count
@@ -22,7 +23,8 @@ pub spec fn reads_on(image: [u8], trip: [Reading], done: Int) -> Bool {
 
   (decoded, width) = predictor.decode(word >> repeats.width) else return false
   :reading(reading) = decoded
-    else return next == trip.size and image.size == (position + width + 7) / 8 + layout.trailer_size
+    else return next == trip.size
+      and packed_size == (position + width + 7) / 8 + layout.trailer_size
 
   predictor.learn(reading)
   trip.get(next) == reading
@@ -30,10 +32,24 @@ pub spec fn reads_on(image: [u8], trip: [Reading], done: Int) -> Bool {
       == State { position: position + width, previous: reading, predictor, runs: run_coder }
 }
 
+pub proof fn reader_keeps_up(image: [u8], packed: [u8], trip: [Reading], done: Int) {
+  require comes_from(image, packed, trip), 0 <= done <= trip.size, packed.size <= max_size
+
+  spec reader = state_after(trip[..done])
+
+  require reader.runs.pending == 0, reader.position < 8 * (image.size - layout.trailer_size)
+
+  claim reads_on(stream.load(image, reader.position), trip, done, packed.size)
+
+  has_each_reading(packed, trip, done)
+  follow_repeats(packed, trip, done, done)
+  prove stream.load(image, reader.position) == stream.load(packed, reader.position)
+}
+
 // The reader learns of repeats only when a block or the run ends. So this follows the writer
 // through them, from `done` to `at`, until it writes something.
-pub proof fn reader_keeps_up(image: [u8], trip: [Reading], done: Int, at: Int) {
-  require has_trip(image, trip), 0 <= done <= at <= trip.size
+proof fn follow_repeats(image: [u8], trip: [Reading], done: Int, at: Int) {
+  require has_trip(image, trip), 0 <= done <= at <= trip.size, image.size <= max_size
 
   spec reader = state_after(trip[..done])
   spec writer = state_after(trip[..at])
@@ -41,9 +57,10 @@ pub proof fn reader_keeps_up(image: [u8], trip: [Reading], done: Int, at: Int) {
   require reader.runs.pending == 0, writer.runs.pending == at - done
   require reader == State { ..writer, runs: writer.runs.without_pending() }
   require every i in done..at { trip[i] == reader.previous }
+  require reader.position < 8 * (image.size - layout.trailer_size)
   decreases trip.size - at
 
-  claim reads_on(image, trip, done)
+  claim reads_on(stream.load(image, reader.position), trip, done, image.size)
 
   has_each_reading(image, trip, at)
   word = stream.load(image, writer.position)
@@ -67,12 +84,12 @@ pub proof fn reader_keeps_up(image: [u8], trip: [Reading], done: Int, at: Int) {
       stream.loads_code(image, writer.position, 0, 1)
       prove word & 1 == 0
     } else {
-      reader_keeps_up(image, trip, done, at + 1)
+      follow_repeats(image, trip, done, at + 1)
     }
   }
 }
 
-proof fn has_each_reading(memory: [u8], readings: [Reading], at: Int) {
+pub proof fn has_each_reading(memory: [u8], readings: [Reading], at: Int) {
   require has_readings(memory, readings), 0 <= at <= readings.size
 
   spec state = state_after(readings[..at])

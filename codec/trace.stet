@@ -10,6 +10,9 @@ import ./runs { Runs }
 import ./stream
 import ./words
 
+// Unlike a List, this can be of any size.
+pub type Readings = ProofOnly<List<Reading>>
+
 // What a writer knows after some readings, and the bit at which its next code goes.
 pub spec data State { position: Int, previous: Reading, predictor: Predictor, runs: Runs }
 
@@ -68,6 +71,11 @@ pub spec fn has_trip(image: [u8], readings: [Reading]) -> Bool {
   has_readings(image, readings)
     and stream.has_code(image, state.position, bits, width)
     and image.size == (state.position + width + 7) / 8 + layout.trailer_size
+}
+
+// Whether `packed` has these readings, and `image` is that, or that cut short, or that and more.
+pub spec fn comes_from(image: [u8], packed: [u8], readings: [Reading]) -> Bool {
+  has_trip(packed, readings) and (image.is_prefix_of(packed) or packed.is_prefix_of(image))
 }
 
 // Whatever is written after the codes, or over the header, they're still there.
