@@ -14,7 +14,7 @@
 6. A damaged memory is refused, and never crashes the program that unpacks it.
 
 ## Other rules
-- The memory counts as full once the worst possible reading wouldn't fit, even if a calm one would. Up to nine bytes can go unused.
+- The memory counts as full once the worst possible reading wouldn't fit, even if a calm one would. Up to seven bytes can go unused.
 - The promise never rises, and each accepted reading lowers it by one at most.
 - A reading stands for the time from when it's due until the next is. So a period ends when the first reading after it is due.
 - Missed readings between two warm ones split them into two periods.

@@ -104,6 +104,9 @@ pub fn Recorder.pack(self) -> List<u8> {
   claim result.size <= @memory_size()
   claim trace.has_trip(result, @accepted) and layout.unseal(result) == @schedule
 
+  // A recorder doesn't call itself full while it has much room left.
+  claim if @guaranteed_readings() == 0 { result.size >= @memory_size() - 7 }
+
   (run_bits, run_width) = @runs.ending(@predictor.latest.lid)
   bits = run_bits | (changes.end_of_trip.bits <<% run_width)
   width = run_width + changes.end_of_trip.width

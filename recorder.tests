@@ -66,6 +66,19 @@ test "the promise is all that fits, if the readings are shocks" {
   expect promised > 15 and recorder.record(wild(promised)) fails Full {}
 }
 
+// Long runs with each lid set the most bits aside.
+test "a full memory has at most seven bytes unused" {
+  var most_unused = 0
+  for size in 40..60 {
+    var recorder = Recorder(size, every_minute())
+    for _ in 0..200 { recorder.record(measured(45, :open)) }
+    while recorder.guaranteed_readings() > 0 { recorder.record(measured(45)) }
+    most_unused = max(most_unused, size - recorder.pack().size)
+  }
+
+  expect most_unused == 7
+}
+
 test "a full memory refuses even a repeat, and stays as it was" {
   var recorder = Recorder(each(26..60), every_minute())
   while recorder.guaranteed_readings() > 0 { recorder.record(wild(recorder.count)) }
