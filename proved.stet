@@ -14,7 +14,8 @@ pub fn accepted_readings_come_back(
 
   var recorder = Recorder(memory_size, schedule), accepted = List<Reading>()
   for reading in offered {
-    invariant recorder.accepted == accepted and recorder.schedule == schedule
+    // The list that the recorder's claims are about is the one that its caller would keep.
+    invariant recorder.accepted == accepted
 
     recorder.record(reading) catch _ { continue }
     accepted.push(reading)
@@ -49,7 +50,6 @@ pub fn promised_time_is_kept(take recorder: Recorder, readings: [Reading]) -> Bo
   deadline = schedule.time_of(recorder.count) + recorder.guaranteed_time()
   spec limit = recorder.count + recorder.guaranteed_readings()
   for reading in readings {
-    invariant recorder.schedule == schedule
     invariant recorder.count + recorder.guaranteed_readings() >= limit
 
     if schedule.time_of(recorder.count) >= deadline { break }

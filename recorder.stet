@@ -119,19 +119,8 @@ pub fn Recorder.pack(self) -> List<u8> {
   }
 
   stream.store(edit image, @position, bits)
-  spec unsealed = image
-  prove stream.has_code(image, @position, bits, width)
   layout.seal(edit image, @schedule)
-  proof {
-    stream.same_bytes_have_same_bits(
-      image,
-      unsealed,
-      layout.header_size,
-      image.size - layout.trailer_size,
-    )
-    trace.readings_are_kept(@memory, image, @accepted)
-  }
-
+  proof trace.readings_are_kept(@memory, image, @accepted)
   image
 }
 
@@ -145,7 +134,6 @@ inline fn Recorder.add_repeat(edit self) {
     @spare_bits -= 1 + @runs.bits_owed() - owed
   }
 
-  proof trace.reading_is_added(@memory, @memory, @accepted, @previous)
   @accepted = proof_only(@accepted + [@previous])
   @count += 1
 }

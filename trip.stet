@@ -52,7 +52,6 @@ fn decode(image: [u8]) -> List<Reading>? {
 
   while position < end {
     invariant position >= 0 and readings.size <= runs.max_block * position
-    invariant run_coder.pending == 0
 
     // It's in the state that the recorder was in after the same readings.
     invariant every packed: List<u8>, recorded: trace.Readings {

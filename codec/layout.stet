@@ -78,10 +78,5 @@ pub proof fn checksum_shows_change(image: [u8], at: Int, byte: u8) {
   claim not has_right_checksum(changed)
 
   end = image.size - 4
-  if at < end {
-    crc.crc32_shows_change(0, image[..end], at, byte)
-    prove changed[..end] == image[..end].with_item_at(at, byte)
-  } else {
-    prove changed[..end] == image[..end]
-  }
+  if at < end { crc.crc32_shows_change(0, image[..end], at, byte) }
 }

@@ -32,6 +32,7 @@ pub spec fn reads_on(word: u64, trip: [Reading], done: Int, packed_size: Int) ->
       == State { position: position + width, previous: reading, predictor, runs: run_coder }
 }
 
+// Each pass finds what `reads_on` says, even in a trip that's cut short or has more after it.
 pub proof fn reader_keeps_up(image: [u8], packed: [u8], trip: [Reading], done: Int) {
   require comes_from(image, packed, trip), 0 <= done <= trip.size, packed.size <= max_size
 
@@ -43,7 +44,6 @@ pub proof fn reader_keeps_up(image: [u8], packed: [u8], trip: [Reading], done: I
 
   has_each_reading(packed, trip, done)
   follow_repeats(packed, trip, done, done)
-  prove stream.load(image, reader.position) == stream.load(packed, reader.position)
 }
 
 // The reader learns of repeats only when a block or the run ends. So this follows the writer
@@ -82,13 +82,13 @@ proof fn follow_repeats(image: [u8], trip: [Reading], done: Int, at: Int) {
       run_and_code_are_loaded(image, writer, writer.predictor.encode(reading))
     } else if writer.code_for(reading).1 == 1 {
       stream.loads_code(image, writer.position, 0, 1)
-      prove word & 1 == 0
     } else {
       follow_repeats(image, trip, done, at + 1)
     }
   }
 }
 
+// `has_readings` is defined from the last reading back, and a reader needs it of each in turn.
 pub proof fn has_each_reading(memory: [u8], readings: [Reading], at: Int) {
   require has_readings(memory, readings), 0 <= at <= readings.size
 

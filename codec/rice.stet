@@ -67,7 +67,6 @@ pub proof fn reads_back(word: u64, folded: Folded, k: Parameter) {
   zeros = folded >> k
   remainder = words.low_bits(u64(folded), k)
   prove (zeros << k) + Int(remainder) == folded by { cases k }
-  prove words.fits(remainder, k)
   words.joined(word, u64(1) << zeros, zeros + 1, remainder, k)
   prove encode(folded, k) == (u64(1) << zeros) | (remainder <<% (zeros + 1))
   prove word.trailing_zeros() == zeros by { first_one(word, zeros) }

@@ -80,11 +80,7 @@ proof fn stored_bits(before: [u8], after: [u8], position: Int, bits: u64) {
   } by {
     low_bits.stored_word_matches(word, after, at)
     no_bits_above(bits, max_width)
-    if i / 8 < at or i / 8 >= at + 8 {
-      prove after[i / 8] == before[i / 8]
-      prove bit_at(after, i) == bit_at(before, i)
-    } else {
-      prove bit_at(after, i) == Int(has_bit(word, i - 8 * at))
+    if at <= i / 8 < at + 8 {
       merged_bit(before[at], bits, position % 8, i - 8 * at)
       prove Int(has_bit(u64(before[at]), i - 8 * at))
         == if i / 8 == at { bit_at(before, i) } else { 0 }

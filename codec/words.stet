@@ -26,7 +26,7 @@ pub proof fn joined(word: u64, first: u64, first_width: Int, second: u64, second
   }
 
   prove low_bits(both, first_width) == first by bits
-  prove both >> first_width == second by { cases first_width }
+  prove both >> first_width == second
   shifts_add(both, first_width, second_width)
   low_bits_split(word, first_width, second_width)
 }
