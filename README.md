@@ -53,14 +53,23 @@ Repeats are coded as runs, and changes with adaptive Rice codes, with separate s
 | Temperatures and jolts are random | 1,195 | 25 ns | 23 ns |
 
 ## What's proved
-- The promised number of readings is always accepted, whatever they are. A new recorder promises one for every three and a half bytes after the first 22.
-- A reading is refused exactly when the promise is zero. A refusal changes nothing, and every later reading is refused too.
-- Recording never allocates, and the packed trip is never larger than the memory.
-- Every reading that's missed or out of range is in a listed period, and so is any time between the readings' end and delivery. The list is empty only if there's none of those. Periods are in order, and each has just the readings of its kind, their times and their worst temperature.
-- No reading and no bytes can make the package panic, short of running out of memory. Unpacking always ends, with at most 512 readings for each byte.
+proved.stet states the rules that span several calls, in terms of the package's public functions.
 
-## What's only tested, or checked as it runs
-- That every accepted reading comes back exactly is tested and not proved. Generated trips are packed and unpacked, and their bytes are compared with those of a plain version of the format.
-- Turning a number of readings into a time is tested.
-- Damage is found by a CRC-32, which is checked on every unpacking and tested with every flipped bit and every cut of a sample. It doesn't stop deliberate tampering.
+- Every accepted reading comes back exactly and in order, with missed ones still marked as missed, and so does the schedule. That holds for any readings and any size of memory, whenever the trip is packed, and after the memory has filled up.
+- The promised number of readings is always accepted, whatever they are. A new recorder promises one for every three and a half bytes after the first 22.
+- The promised time is exactly one interval for each promised reading, and every reading that's due within it is accepted. Reading n is due exactly n intervals after the start. Times stop at the end of the clock, about 18,000 years from now, and the promised time stops at about 36,000 years.
+- A reading is refused exactly when the promise is zero, and then at most seven bytes are unused. A refusal changes nothing, and every later reading is refused too.
+- The packed trip is never larger than the memory.
+- A moment between the start and delivery is in a listed period unless its reading was measured and within the range, and then it's in none. Every reading that's missed or out of range is listed, even one after delivery, and the list is empty only if there's nothing to list.
+- Periods are in order and don't overlap, and each has just the readings of its kind, their times and their worst temperature. Unrecorded time is listed once, at the end, with no readings and no temperature.
+- A packed trip is refused if any one byte is changed, if it's cut short, or if it has extra bytes after it. Nothing is accepted unless its CRC-32 is right.
+- No reading and no bytes can make the package panic, short of running out of memory. Listing the periods always ends, and so does unpacking, with at most 512 readings for each byte.
+
+The proofs rely on the claims of Stet's own libraries, such as its CRC-32. They can't know that a caller records once in every interval, and if it skips one, the later readings get the wrong times.
+
+## What's only tested, or checked in another way
+- The exact bytes of the format, and so how small a calm trip is, are only tested. The proofs show that the recorder and the unpacker agree with each other, and would still pass if both changed alike. So generated trips are also compared, byte for byte, with a plain version of the format.
+- Other damage, such as two changed bytes, is left to the CRC-32, which is checked on every unpacking. It misses about one in four billion random corruptions, and doesn't stop deliberate tampering. Which kind of `Damaged` is reported is only tested.
+- Recording never allocates. The compiler checks that in this package's native build, but not in an importer's program or in JavaScript.
 - A memory under 22 bytes, an interval that isn't positive, or a range whose low limit is above its high one is a caller's mistake, and panics where the value is made.
+- test/install.sh adds the package to an empty project, expects no warning about a loop or a panic, and runs the example above.

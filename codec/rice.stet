@@ -29,7 +29,6 @@ pub fn width(folded: Folded, k: Parameter) -> Int { (folded >> k) + 1 + k }
 pub fn encode(folded: Folded, k: Parameter) -> u64 {
   require width(folded, k) <= 32
 
-  // The code reads back, whatever follows it.
   claim words.fits(result, width(folded, k))
 
   low_bits = u64(folded) & ((u64(1) << k) - 1)
