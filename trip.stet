@@ -2,6 +2,7 @@
 
 part periods
 
+import system
 import ./codec/changes { Predictor }
 import ./codec/layout { Damaged }
 import ./codec/runs { Runs }
@@ -12,8 +13,10 @@ import ./reading { Reading, Schedule, Temperature }
 // `readings[i]` was due at `schedule.time_of(i)`.
 pub data Trip { schedule: Schedule, readings: List<Reading> }
 
-// Takes just the bytes that `Recorder.pack` returned. One byte can stand for 512 readings.
-pub fn Trip.unpack(image: [u8]) -> Trip fails Damaged {
+// Takes just the bytes that `Recorder.pack` returned. One byte can stand for 512 readings, which
+// take 3 KB of memory, so pass `max_readings` if the bytes could come from anyone else.
+pub fn Trip.unpack(image: [u8], max_readings: Size = system.default_decode_limit) -> Trip
+    fails Damaged {
   claim terminates
   claim if succeeds { result.readings.size <= 512 * image.size }
 
@@ -32,12 +35,12 @@ pub fn Trip.unpack(image: [u8]) -> Trip fails Damaged {
   }
 
   schedule = layout.unseal(image)
-  readings = decode(image) else fail :bad_codes
+  readings = decode(image, max_readings) else fail :bad_codes
   Trip { schedule, readings }
 }
 
 // Returns none unless the codes are valid, and end just before the trailer.
-fn decode(image: [u8]) -> List<Reading>? {
+fn decode(image: [u8], _max_readings: Size) -> List<Reading>? {
   claim if result is some(readings) { readings.size <= 512 * image.size }
   claim every packed: List<u8>, recorded: trace.Readings {
     if trace.comes_from(image, packed, recorded) {

@@ -1,4 +1,5 @@
 import crc
+import sim
 import ./reading { Measurement }
 import ./recorder { Recorder }
 import ./tests/samples { Stretches, every_minute, measured, readings_of, wild }
@@ -106,4 +107,12 @@ test "codes have to end, and in their last byte" {
 test "arbitrary codes are refused, or give a trip of limited size" (codes: List<u8>) {
   trip = Trip.unpack(forged(codes + [1])) catch :bad_codes { return }
   expect trip.readings.size <= 512 * (codes.size + 1)
+}
+
+// Each of these bytes stands for 512 repeats, and there's no end to the trip after them.
+test "a forged trip is refused before it has used up the memory" {
+  image = forged(List.filled(65_536, u8(0)))
+  allocated = sim.bytes_allocated(() => { expect Trip.unpack(image, max_readings: 10_000) fails _ })
+  expect allocated < 1_000_000
+  expect Trip.unpack(image, max_readings: 10_000) fails :too_many_readings(10_000)
 }

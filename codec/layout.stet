@@ -21,7 +21,15 @@ pub const header_size = 1
 // trailer comes after them.
 pub const trailer_size = 20
 
-pub type Damaged = too_short | unknown_version(u8) | wrong_checksum | bad_schedule | bad_codes
+// Why a trip was refused. One with `too_many_readings` may be sound, but is over the caller's
+// limit.
+pub type Damaged =
+  | too_short
+  | unknown_version(u8)
+  | wrong_checksum
+  | bad_schedule
+  | bad_codes
+  | too_many_readings(Size)
 
 Damaged is Shown {
   fn text(self) -> Text {
@@ -31,6 +39,7 @@ Damaged is Shown {
       :wrong_checksum => "the trip's checksum is wrong, so it's damaged or incomplete"
       :bad_schedule => "the trip has an impossible start or interval"
       :bad_codes => "the trip's readings aren't properly coded"
+      :too_many_readings(limit) => "the trip has more readings than max_readings, which is {limit}"
     }
   }
 }
