@@ -18,12 +18,16 @@ pub data Trip { schedule: Schedule, readings: List<Reading> }
 pub fn Trip.unpack(image: [u8], max_readings: Size = system.default_decode_limit) -> Trip
     fails Damaged {
   claim terminates
-  claim if succeeds { result.readings.size <= 512 * image.size }
+  claim if succeeds { result.readings.size <= min(512 * image.size, max_readings) }
 
-  // What a recorder packed is accepted, and gives just what was recorded.
+  // What a recorder packed gives just what was recorded, or if that's over the limit, none of it.
   claim every recorded: trace.Readings {
     if trace.has_trip(image, recorded) and layout.unseal(image) returns schedule {
-      succeeds and result.readings == recorded and result.schedule == schedule
+      if recorded.size <= max_readings {
+        succeeds and result.readings == recorded and result.schedule == schedule
+      } else {
+        fails
+      }
     }
   }
 
@@ -40,7 +44,7 @@ pub fn Trip.unpack(image: [u8], max_readings: Size = system.default_decode_limit
 }
 
 // Returns none unless the codes are valid, and end just before the trailer.
-fn decode(image: [u8], _max_readings: Size) -> List<Reading>? {
+fn decode(image: [u8], max_readings: Size) -> List<Reading>? {
   claim if result is some(readings) { readings.size <= 512 * image.size }
   claim every packed: List<u8>, recorded: trace.Readings {
     if trace.comes_from(image, packed, recorded) {
@@ -55,6 +59,9 @@ fn decode(image: [u8], _max_readings: Size) -> List<Reading>? {
 
   while position < end {
     invariant position >= 0 and readings.size <= runs.max_block * position
+
+    // The limit holds all along, and so even for bytes that will be refused.
+    invariant readings.size <= max_readings
 
     // It's in the state that the recorder was in after the same readings.
     invariant every packed: List<u8>, recorded: trace.Readings {

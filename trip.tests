@@ -116,3 +116,30 @@ test "a forged trip is refused before it has used up the memory" {
   expect allocated < 1_000_000
   expect Trip.unpack(image, max_readings: 10_000) fails :too_many_readings(10_000)
 }
+
+test "a trip is refused just when it's over the limit" (stretches: Stretches, shortfall: u8) {
+  readings = readings_of(stretches)
+  image = packed(readings)
+  expect Trip.unpack(image, max_readings: readings.size).readings == readings
+
+  limit = Size.of(readings.size - 1 - Int(shortfall)) else return
+  expect Trip.unpack(image, max_readings: limit) fails :too_many_readings(limit)
+}
+
+// A reading takes six bytes, and a list that grows by doubling asks for up to four times its size.
+test "the limit bounds the memory, whatever the codes" (
+  stretches: Stretches,
+  more: List<u8>,
+  limit: u8,
+) {
+  image = packed(readings_of(stretches))
+  whole = forged(image[1..image.size - layout.trailer_size])
+  garbled = forged(image[1..image.size - layout.trailer_size - 1] + more + [0])
+  for bytes in [whole, garbled] {
+    allocated = sim.bytes_allocated(() => {
+      _ = Trip.unpack(bytes, max_readings: limit) catch _ {}
+    })
+
+    expect allocated <= 4 * 6 * max(Int(limit), 4)
+  }
+}
