@@ -11,7 +11,7 @@
 3. A full memory refuses new readings, and keeps the old ones.
 4. Recording never takes more memory than I gave the logger, and the packed trip is never larger than that.
 5. Every reading outside the allowed range is in the list of periods, and a trip is never called fine if part of it wasn't measured.
-6. A damaged memory is refused, and never crashes the program that unpacks it.
+6. A damaged memory is refused, and never crashes the program that unpacks it. Even one with a forged checksum can't make it hold more readings than the limit that I set.
 
 ## Other rules
 - The memory counts as full once the worst possible reading wouldn't fit, even if a calm one would. Up to seven bytes can go unused.

@@ -17,7 +17,7 @@ fn main() {
   Console.print("{recorder.guaranteed_time() / 1h} more hours are guaranteed")
 
   // At delivery.
-  trip = Trip.unpack(recorder.pack())
+  trip = Trip.unpack(recorder.pack(), max_readings: 3_000_000)
   for period in trip.periods_outside(AllowedRange { low: 20, high: 80 }, delivered: start + 3m) {
     Console.print("{period.concern} from {period.start} to {period.end}")
   }
@@ -35,7 +35,7 @@ missed from 2027-01-15T08:02:00.000Z to 2027-01-15T08:03:00.000Z
 | `recorder.record(reading)` | Adds the reading that's due next. Call it once in every interval, with `:missed` if there was no reading. It fails with `Full` once nothing more can be guaranteed. |
 | `recorder.guaranteed_readings()`, `guaranteed_time()` | Says how much more is sure to fit, whatever the readings are. |
 | `recorder.pack()` | Returns a copy of the trip so far, as bytes to send or save. Recording can go on. |
-| `Trip.unpack(bytes)` | Returns the schedule and the readings, or fails with `Damaged`. |
+| `Trip.unpack(bytes, max_readings)` | Returns the schedule and the readings, or fails with `Damaged`. A byte can stand for 512 readings, which take 3 KB, so pass `max_readings` if the bytes could come from anyone else. Without it there's no limit. |
 | `trip.periods_outside(allowed, delivered)` | Lists the periods that were too cold, too warm, missed, or unrecorded because the readings ended before delivery. Both limits are allowed. |
 
 demo/main.stet logs a whole round, and builds with `stet build demo/main.stet -o tmp/demo`.
@@ -63,6 +63,7 @@ proved.stet states the rules that span several calls, in terms of the package's 
 - A moment between the start and delivery is in a listed period unless its reading was measured and within the range, and then it's in none. Every reading that's missed or out of range is listed, even one after delivery, and the list is empty only if there's nothing to list.
 - Periods are in order and don't overlap, and each has just the readings of its kind, their times and their worst temperature. Unrecorded time is listed once, at the end, with no readings and no temperature.
 - A packed trip is refused if any one byte is changed, if it's cut short, or if it has extra bytes after it. Nothing is accepted unless its CRC-32 is right.
+- Unpacking never holds more than `max_readings` readings, even for bytes that it goes on to refuse. A trip within that limit comes back whole, and one over it is refused, never shortened.
 - No reading and no bytes can make the package panic, short of running out of memory. Listing the periods always ends, and so does unpacking, with at most 512 readings for each byte.
 
 The proofs rely on the claims of Stet's own libraries, such as its CRC-32. They can't know that a caller records once in every interval, and if it skips one, the later readings get the wrong times.
@@ -70,6 +71,7 @@ The proofs rely on the claims of Stet's own libraries, such as its CRC-32. They 
 ## What's only tested, or checked in another way
 - The exact bytes of the format, and so how small a calm trip is, are only tested. The proofs show that the recorder and the unpacker agree with each other, and would still pass if both changed alike. So generated trips are also compared, byte for byte, with a plain version of the format.
 - Other damage, such as two changed bytes, is left to the CRC-32, which is checked on every unpacking. It misses about one in four billion random corruptions, and doesn't stop deliberate tampering. Which kind of `Damaged` is reported is only tested.
+- How many bytes unpacking allocates is only tested. Without `max_readings`, a forged megabyte can take 3 GB, and `stet check` warns a server that leaves it out.
 - Recording never allocates. The compiler checks that in this package's native build, but not in an importer's program or in JavaScript.
 - A memory under 22 bytes, an interval that isn't positive, or a range whose low limit is above its high one is a caller's mistake, and panics where the value is made.
 - test/install.sh adds the package to an empty project, expects no warning about a loop or a panic, and runs the example above.

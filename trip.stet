@@ -39,16 +39,19 @@ pub fn Trip.unpack(image: [u8], max_readings: Size = system.default_decode_limit
   }
 
   schedule = layout.unseal(image)
-  readings = decode(image, max_readings) else fail :bad_codes
-  Trip { schedule, readings }
+  Trip { schedule, readings: decode(image, max_readings) }
 }
 
-// Returns none unless the codes are valid, and end just before the trailer.
-fn decode(image: [u8], max_readings: Size) -> List<Reading>? {
-  claim if result is some(readings) { readings.size <= 512 * image.size }
+// Fails unless the codes are valid, and end just before the trailer.
+fn decode(image: [u8], max_readings: Size) -> List<Reading> fails Damaged {
+  claim if succeeds { result.size <= min(512 * image.size, max_readings) }
   claim every packed: List<u8>, recorded: trace.Readings {
     if trace.comes_from(image, packed, recorded) {
-      if image.size == packed.size { result == recorded } else { result is none }
+      if image.size == packed.size and recorded.size <= max_readings {
+        succeeds and result == recorded
+      } else {
+        fails
+      }
     }
   }
 
@@ -85,16 +88,19 @@ fn decode(image: [u8], max_readings: Size) -> List<Reading>? {
     }
 
     repeats = run_coder.decode(bits, predictor.latest.lid)
+    if repeats.count > max_readings - readings.size { fail :too_many_readings(max_readings) }
     readings.grow_by(repeats.count, previous)
     position += repeats.width
     if not repeats.is_last { continue }
 
-    (decoded, width) = try predictor.decode(bits >> repeats.width)
+    (decoded, width) = predictor.decode(bits >> repeats.width) else fail :bad_codes
     position += width
     :reading(reading) = decoded else {
-      return if end - 8 < position <= end { readings } else { none }
+      if end - 8 < position <= end { return readings }
+      fail :bad_codes
     }
 
+    if readings.size == max_readings { fail :too_many_readings(max_readings) }
     readings.push(reading)
     predictor.learn(reading)
     previous = reading
@@ -107,5 +113,5 @@ fn decode(image: [u8], max_readings: Size) -> List<Reading>? {
     trace.has_each_reading(packed, recorded, readings.size)
   }
 
-  none
+  fail :bad_codes
 }
