@@ -9,7 +9,7 @@
 1. Every reading that was accepted comes back exactly and in order, and a missed one comes back as missed.
 2. If the logger promises me n more readings, it accepts the next n, however wild they are.
 3. A full memory refuses new readings, and keeps the old ones.
-4. Recording never takes more memory than I gave the logger, and the packed trip is never larger than that.
+4. Recording never allocates more memory than I gave the logger, and the packed trip, which is a copy, is never larger than that.
 5. Every reading outside the allowed range is in the list of periods, and a trip is never called fine if part of it wasn't measured.
 6. A damaged memory is refused, and never crashes the program that unpacks it. Even one with a forged checksum can't make it hold more readings than the limit that I set.
 

@@ -72,6 +72,6 @@ The proofs rely on the claims of Stet's own libraries, such as its CRC-32. They 
 - The exact bytes of the format, and so how small a calm trip is, are only tested. The proofs show that the recorder and the unpacker agree with each other, and would still pass if both changed alike. So generated trips are also compared, byte for byte, with a plain version of the format.
 - Other damage, such as two changed bytes, is left to the CRC-32, which is checked on every unpacking. It misses about one in four billion random corruptions, and doesn't stop deliberate tampering. Which kind of `Damaged` is reported is only tested.
 - How many bytes unpacking allocates is only tested. Without `max_readings`, a forged megabyte can take 3 GB, and `stet check` warns a server that leaves it out.
-- Recording never allocates. The compiler checks that in this package's native build, but not in an importer's program or in JavaScript.
+- Recording never allocates. The compiler checks that in this package's native build, and an importer can have its own checked with `claim never allocates`, except in JavaScript. That a new recorder allocates just `memory_size` bytes is only tested. Its own fields come on top, and `pack` needs room for a copy.
 - A memory under 22 bytes, an interval that isn't positive, or a range whose low limit is above its high one is a caller's mistake, and panics where the value is made.
 - test/install.sh adds the package to an empty project, expects no warning about a loop or a panic, and runs the example above.

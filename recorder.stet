@@ -25,7 +25,7 @@ Full is Shown {
 pub type Recorder {
   pub readonly schedule: Schedule,
   pub readonly count: Int,                          // How many readings it has accepted.
-  pub readonly accepted: ProofOnly<List<Reading>>,  // Only claims read it, so it takes no memory.
+  pub readonly accepted: ProofOnly<List<Reading>>,  // Only claims read it, so builds leave it out.
   memory: List<u8>,
   position: Int,    // Of the next bit to write.
   spare_bits: Int,  // Those that are neither used nor set aside.

@@ -1,3 +1,4 @@
+import sim
 import ./reading { Lid }
 import ./tests/samples { Stretches, every_minute, measured, readings_of, wild }
 
@@ -87,4 +88,16 @@ test "a full memory refuses even a repeat, and stays as it was" {
 
   expect recorder.record(each(wild(count), wild(count - 1), :missed)) fails Full {}
   expect recorder.count == count and recorder.pack() == image
+}
+
+test "a recorder allocates just its memory, and packing just the packed trip" {
+  size = each(22, 100, 4096)
+  var recorder = Recorder(22, every_minute()), image = List<u8>()
+  for_recording = sim.bytes_allocated(() => {
+    recorder = Recorder(size, every_minute())
+    while recorder.guaranteed_readings() > 0 { recorder.record(wild(recorder.count)) }
+  })
+
+  for_packing = sim.bytes_allocated(() => { image = recorder.pack() })
+  expect for_recording == size and for_packing == image.size
 }
