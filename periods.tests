@@ -18,6 +18,12 @@ test "the limits themselves are allowed, whatever the lid and the jolts" {
     == [period(:too_cold, 0, 1, 19), period(:too_warm, 1, 1, 81)]
 }
 
+test "a range can be a single temperature" {
+  trip = Trip { schedule: every_minute(), readings: [measured(39), measured(40), measured(41)] }
+  expect trip.periods_outside(AllowedRange { low: 40, high: 40 }, minute(3))
+    == [period(:too_cold, 0, 1, 39), period(:too_warm, 2, 1, 41)]
+}
+
 test "a period has its times and its worst temperature" {
   readings = [i16(50), 90, 120, 95, 50, 10, -30, 0].map(temperature => measured(temperature))
   expect periods_of(readings, minute(8))
