@@ -69,7 +69,7 @@ proved.stet states the rules that span several calls, in terms of the package's 
 The proofs rely on the claims of Stet's own libraries, such as its CRC-32. They can't know that a caller records once in every interval, and if it skips one, the later readings get the wrong times.
 
 ## What's only tested, or checked in another way
-- The exact bytes of the format, and so how small a calm trip is, are only tested. The proofs show that the recorder and the unpacker agree with each other, and would still pass if both changed alike. So generated trips are also compared, byte for byte, with a plain version of the format.
+- The exact bytes of the format, and so how small a calm trip is, are only tested. The proofs show that the recorder and the unpacker agree with each other, and would still pass if both changed alike. So generated trips are also compared, byte for byte, with a plain version of the format, and one saved trip has to stay as it is.
 - Other damage, such as two changed bytes, is left to the CRC-32, which is checked on every unpacking. It misses about one in four billion random corruptions, and doesn't stop deliberate tampering. Which kind of `Damaged` is reported is only tested.
 - How many bytes unpacking allocates is only tested. Without `max_readings`, a forged megabyte can take 3 GB, and `stet check` warns a server that leaves it out.
 - Recording never allocates. The compiler checks that in this package's native build, and an importer can have its own checked with `claim never allocates`, except in JavaScript. That a new recorder allocates just `memory_size` bytes is only tested. Its own fields come on top, and `pack` needs room for a copy.

@@ -1,3 +1,4 @@
+import codec
 import crc
 import sim
 import ./reading { Measurement }
@@ -30,6 +31,16 @@ test "any readings come back exactly" (readings: List<Reading>, schedule: Schedu
 test "quiet and busy stretches come back exactly" (stretches: Stretches) {
   readings = readings_of(stretches)
   expect Trip.unpack(packed(readings)).readings == readings
+}
+
+// Labs keep packed trips, so these bytes have to stay readable, even if the codec and the plain
+// version are both changed.
+test "a saved trip of version 1 is still read, and written the same" {
+  codes = "6d01000030e1033706e0ff400ffcb4112e5f1c738fcfd71fbf261ad7f7e299fe91b10700"
+  trailer = "008098281765060000879303000000008de97b2f"
+  saved = codec.from_hex("01" + codes + trailer) else panic("it's hex")
+  expect Trip.unpack(saved) == Trip { schedule: every_minute(), readings: sample() }
+  expect packed(sample()) == saved
 }
 
 test "a trip can end at any point, even in the middle of a run" {
