@@ -5,15 +5,23 @@ A lossless coder for a specimen courier's temperature logger. It records tempera
 Add this folder to your project with `stet add FOLDER lab/coolbox`.
 
 ```stet
-import lab/coolbox { AllowedRange, Measurement, Recorder, Schedule, Trip }
+import lab/coolbox { AllowedRange, Measurement, Reading, Recorder, Schedule, Trip }
 
 fn main() {
   // On the road. Temperatures are in tenths of a degree Celsius.
   start = Moment.from_seconds(1_800_000_000)
   var recorder = Recorder(4096, Schedule { start, interval: 1m })
-  recorder.record(:measured(Measurement { temperature: 45 }))
-  recorder.record(:measured(Measurement { temperature: 93, lid: :open, jolt: 2 }))
-  recorder.record(:missed)
+  readings: List<Reading> = [
+    :measured(Measurement { temperature: 45 }),
+    :measured(Measurement { temperature: 93, lid: :open, jolt: 2 }),
+    :missed,
+  ]
+
+  for reading in readings {
+    // A full memory keeps what it has, so go on to pack it. The rest is listed as unrecorded.
+    recorder.record(reading) catch _ { break }
+  }
+
   Console.print("{recorder.guaranteed_time() / 1h} more hours are guaranteed")
 
   // At delivery.
@@ -32,11 +40,11 @@ missed from 2027-01-15T08:02:00.000Z to 2027-01-15T08:03:00.000Z
 | Call | What it does |
 |-|-|
 | `Recorder(memory_size, schedule)` | Starts a trip in a memory of 22 bytes or more. |
-| `recorder.record(reading)` | Adds the reading that's due next. Call it once in every interval, with `:missed` if there was no reading. It fails with `Full` once nothing more can be guaranteed. |
+| `recorder.record(reading)` | Adds the reading that's due next. Call it once in every interval, with `:missed` if there was no reading. The next is due at `schedule.time_of(recorder.count)`, so after a pause, record `:missed` until that catches up. It fails with `Full` once nothing more can be guaranteed. |
 | `recorder.guaranteed_readings()`, `guaranteed_time()` | Says how much more is sure to fit, whatever the readings are. |
 | `recorder.pack()` | Returns a copy of the trip so far, as bytes to send or save. Recording can go on. |
 | `Trip.unpack(bytes, max_readings)` | Returns the schedule and the readings, or fails with `Damaged`. A byte can stand for 512 readings, which take 3 KB, so pass `max_readings` if the bytes could come from anyone else. Without it there's no limit. |
-| `trip.periods_outside(allowed, delivered)` | Lists the periods that were too cold, too warm, missed, or unrecorded because the readings ended before delivery. Both limits are allowed. |
+| `trip.periods_outside(allowed, delivered)` | Lists the periods that were too cold, too warm, missed, or unrecorded because the readings ended before delivery. Both limits are allowed. Give `delivered` by the logger's own clock. |
 
 demo/main.stet logs a whole round, and builds with `stet build demo/main.stet -o tmp/demo`.
 
@@ -66,7 +74,7 @@ proved.stet states the rules that span several calls, in terms of the package's 
 - Unpacking never holds more than `max_readings` readings, even for bytes that it goes on to refuse. A trip within that limit comes back whole, and one over it is refused, never shortened.
 - No reading and no bytes can make the package panic, short of running out of memory. Listing the periods always ends, and so does unpacking, with at most 512 readings for each byte.
 
-The proofs rely on the claims of Stet's own libraries, such as its CRC-32. They can't know that a caller records once in every interval, and if it skips one, the later readings get the wrong times.
+The proofs rely on the claims of Stet's own libraries, such as its CRC-32. They can't know that a caller records once in every interval, or that `delivered` is by the logger's clock. If either is wrong, so are the periods' times, and time that wasn't measured can go unlisted.
 
 ## What's only tested, or checked in another way
 - The exact bytes of the format, and so how small a calm trip is, are only tested. The proofs show that the recorder and the unpacker agree with each other, and would still pass if both changed alike. So generated trips are also compared, byte for byte, with a plain version of the format, and one saved trip has to stay as it is.
