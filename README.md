@@ -71,7 +71,7 @@ proved.stet states the rules that span several calls, in terms of the package's 
 - A moment between the start and delivery is in a listed period unless its reading was measured and within the range, and then it's in none. Every reading that's missed or out of range is listed, even one after delivery, and the list is empty only if there's nothing to list.
 - Periods are in order and don't overlap, and each has just the readings of its kind, their times and their worst temperature. Unrecorded time is listed once, at the end, with no readings and no temperature.
 - A packed trip is refused if any one byte is changed, if it's cut short, or if it has extra bytes after it. Nothing is accepted unless its CRC-32 is right.
-- Unpacking never holds more than `max_readings` readings, even for bytes that it goes on to refuse. A trip within that limit comes back whole, and one over it is refused, never shortened.
+- Unpacking never reads on once it has more than `max_readings` readings, even in bytes that turn out to be damaged. A trip within that limit comes back whole, and one over it is refused, never shortened.
 - No reading and no bytes can make the package panic, short of running out of memory. Listing the periods always ends, and so does unpacking, with at most 512 readings for each byte.
 
 The proofs rely on the claims of Stet's own libraries, such as its CRC-32. They can't know that a caller records once in every interval, or that `delivered` is by the logger's clock. If either is wrong, so are the periods' times, and time that wasn't measured can go unlisted.
