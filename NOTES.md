@@ -1,12 +1,8 @@
 # Notes
 
 ## Open questions about the spec
-- **What is a shock?** The spec doesn't say whether it means a blow or a leap in temperature. Here it's either: any change for which Rice codes would be no shorter than the plain values.
-- **Does a missed reading count as outside the allowed range?** Nobody knows what the temperature was, so it's listed, as a kind of period of its own. So is any time between the last reading and delivery.
 - **Should the recorder notice a skipped reading by itself?** It has no clock, and trusts its caller to record once in every interval. If a logger sleeps for 30 minutes and doesn't record them as missed, a later warm spell is dated 30 minutes early, and the gap is listed at the trip's end. If it also records too often, the gap isn't listed at all. `record` could take the time and fill in missed readings, given a rule for how early or late one may be.
 - **What if the logger's clock and the lab's disagree?** The delivery time is believed. If the logger's clock is an hour fast and its memory fills up, the unrecorded time comes out an hour short, or isn't listed. A trip with no readings is called fine if it's delivered before its start. A delivery before the start could be refused, and the format could note that a reading was refused.
-- **Should unpacking have a limit by default?** It has none unless the caller passes `max_readings`, because a recorder's memory can be of any size. So a forged megabyte can take 3 GB. If "a few kilobytes" has a maximum, that could be the default.
-- **What are the units?** Temperatures are tenths of a degree Celsius in 16 bits. A jolt is a number from 0 to 255, in whatever unit the sensor has.
 
 ## Rules that must always hold
 1. Every reading that was accepted comes back exactly and in order, and a missed one comes back as missed.
@@ -17,6 +13,10 @@
 6. A damaged memory is refused, and never crashes the program that unpacks it. Even one with a forged checksum can't make it hold more readings than the limit that I set.
 
 ## Other rules
+- A shock is either a blow or a leap in temperature: any change for which Rice codes would be no shorter than the plain values.
+- Missed and unrecorded time are listed as kinds of their own, since nobody knows what the temperature was.
+- Temperatures are in tenths of a degree Celsius, and a jolt is from 0 to 255, in whatever unit the sensor has.
+- A memory has no maximum size, and unpacking has no limit unless the caller gives one, because a sound trip must always come back.
 - The memory counts as full once the worst possible reading wouldn't fit, even if a calm one would. Up to seven bytes can go unused.
 - The promise never rises, and each accepted reading lowers it by one at most.
 - A reading stands for the time from when it's due until the next is. So a period ends when the first reading after it is due.
