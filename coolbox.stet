@@ -21,6 +21,7 @@ pub type Schedule = reading.Schedule
 pub type Recorder = recorder.Recorder
 pub type MemorySize = recorder.MemorySize
 pub type Full = recorder.Full
+pub type TooEarly = recorder.TooEarly
 
 // At delivery.
 pub type Trip = trip.Trip

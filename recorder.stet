@@ -22,6 +22,12 @@ Full is Shown {
   fn text(self) -> Text { "the trip memory is full" }
 }
 
+pub data TooEarly {}
+
+TooEarly is Shown {
+  fn text(self) -> Text { "the reading was taken too early for the next due time" }
+}
+
 pub type Recorder {
   pub readonly schedule: Schedule,
   pub readonly count: Int,                          // How many readings it has accepted.
@@ -96,6 +102,11 @@ pub inline fn Recorder.record(edit self, reading: Reading) fails Full {
 
   if @spare_bits < worst_bits { fail Full {} }
   if reading == @previous { @add_repeat() } else { @add_change(reading) }
+}
+
+// Adds a reading that was taken at this moment, by the logger's own clock.
+pub fn Recorder.record_at(edit self, reading: Reading, _taken: Moment) fails Full | TooEarly {
+  @record(reading)
 }
 
 // Returns the trip so far, for `Trip.unpack`. It's never larger than the memory. This can be called

@@ -1,0 +1,51 @@
+// Whole trips of a logger that gives each reading's moment. They start at 08:00, with a reading due
+// every minute.
+
+import ../coolbox { AllowedRange, Concern, Reading, Recorder, Temperature, TooEarly, Trip }
+import ./samples { every_minute, measured }
+
+const chilled = AllowedRange { low: 20, high: 80 }
+
+fn at(hour: Int, minute: Int, second: Int = 0) -> Moment {
+  every_minute().start + 1h * (hour - 8) + 1m * minute + 1s * second
+}
+
+fn readings_in(recorder: Recorder) -> List<Reading> { Trip.unpack(recorder.pack()).readings }
+
+fn listed(recorder: Recorder, delivered: Moment) -> List<(Concern, Moment, Moment, Temperature?)> {
+  periods = Trip.unpack(recorder.pack()).periods_outside(chilled, delivered)
+  periods.map(period => (period.concern, period.start, period.end, period.worst))
+}
+
+fn warm_after_a_sleep() -> Recorder {
+  var recorder = Recorder(4096, every_minute())
+  for minute in 0..20 { recorder.record_at(measured(45), at(8, minute)) }
+  recorder.record_at(measured(93), at(8, 50))
+  recorder
+}
+
+test "a warm reading after a sleep is listed when it was taken" {
+  recorder = warm_after_a_sleep()
+  expect listed(recorder, at(8, 51))
+    == [(:missed, at(8, 20), at(8, 50), none), (:too_warm, at(8, 50), at(8, 51), 93)]
+  expect readings_in(recorder).size == 51
+
+  var without_clock = Recorder(4096, every_minute())
+  for _ in 0..20 { without_clock.record(measured(45)) }
+  for _ in 0..30 { without_clock.record(:missed) }
+  without_clock.record(measured(93))
+  expect recorder.pack() == without_clock.pack()
+}
+
+test "a second reading in one minute doesn't stand in for the next" {
+  var recorder = Recorder(4096, every_minute())
+  recorder.record_at(measured(45), at(8, 0))
+  before = copy recorder
+  expect recorder.record_at(measured(46), at(8, 0, 10)) fails TooEarly {}
+  expect recorder.pack() == before.pack()
+  expect recorder.guaranteed_readings() == before.guaranteed_readings()
+
+  recorder.record_at(measured(47), at(8, 2))
+  expect readings_in(recorder) == [measured(45), :missed, measured(47)]
+  expect listed(recorder, at(8, 3)) == [(:missed, at(8, 1), at(8, 2), none)]
+}
