@@ -24,6 +24,31 @@ pub fn accepted_readings_come_back(
   Trip.unpack(recorder.pack()) == Trip { schedule, readings: accepted }
 }
 
+// A reading that's accepted with its moment comes back at a due time within half an interval of
+// that moment. The due times that were skipped come back as missed, and the earlier readings as
+// they were.
+pub fn timed_reading_comes_back(
+  take recorder: Recorder,
+  reading: Reading,
+  taken: Moment,
+) -> ProofOnly<Bool> {
+  claim succeeds and result
+
+  earlier = Trip.unpack(recorder.pack()).readings
+  recorder.record_at(reading, taken) catch _ { return proof_only(true) }
+  trip = Trip.unpack(recorder.pack())
+  last = trip.readings.size - 1
+
+  proof_only(
+    last >= earlier.size
+      and trip.readings[last] == reading
+      and 2 * (trip.schedule.time_of(last) - taken).abs().micros()
+        <= trip.schedule.interval.micros()
+      and earlier.is_prefix_of(trip.readings)
+      and every index in earlier.size..last { trip.readings[index] == :missed }
+  )
+}
+
 // The promised readings are all accepted, whatever they are, and the trip still fits.
 pub fn promise_is_kept(take recorder: Recorder, readings: [Reading]) -> Bool {
   require readings.size <= recorder.guaranteed_readings()
@@ -57,6 +82,24 @@ pub fn promised_time_is_kept(take recorder: Recorder, readings: [Reading]) -> Bo
   }
 
   true
+}
+
+// Nor does it fill up early because of a pause: a reading that belongs to a due time within the
+// promised time is accepted, however many were skipped.
+pub fn promised_time_is_kept_after_a_pause(
+  take recorder: Recorder,
+  reading: Reading,
+  taken: Moment,
+  index: Size,
+) -> Bool {
+  proved require recorder.schedule.belongs_to(taken, index), index >= recorder.count
+  require recorder.schedule.time_of(index)
+    < recorder.schedule.time_of(recorder.count) + recorder.guaranteed_time()
+
+  claim succeeds and result
+
+  recorder.record_at(reading, taken)
+  recorder.count == index + 1
 }
 
 // No reading is accepted after one was refused, so the trip has no hidden hole that would put later

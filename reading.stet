@@ -22,3 +22,14 @@ pub fn Schedule.time_of(self, index: Size) -> Moment {
 
   @start + @interval * index
 }
+
+// Whether a reading that was taken then belongs to the due time with this index. That's the nearest
+// one, or the earlier if it's exactly halfway.
+pub spec fn Schedule.belongs_to(self, taken: Moment, index: Int) -> Bool {
+  not @belongs_before(taken, index) and @belongs_before(taken, index + 1)
+}
+
+// Whether it was taken half an interval or more before that due time.
+pub spec fn Schedule.belongs_before(self, taken: Moment, index: Int) -> Bool {
+  2 * (@start.micros() + index * @interval.micros() - taken.micros()) >= @interval.micros()
+}

@@ -105,8 +105,44 @@ pub inline fn Recorder.record(edit self, reading: Reading) fails Full {
 }
 
 // Adds a reading that was taken at this moment, by the logger's own clock.
-pub fn Recorder.record_at(edit self, reading: Reading, _taken: Moment) fails Full | TooEarly {
+pub fn Recorder.record_at(edit self, reading: Reading, taken: Moment) fails Full | TooEarly {
+  spec before = old self
+  spec was_full = before.guaranteed_readings() == 0
+
+  // The reading is at its own due time, and those that were skipped are missed.
+  claim if succeeds {
+    @schedule.belongs_to(taken, @count - 1)
+      and @accepted[@count - 1] == reading
+      and @has_missed_since(before, @count - 1)
+  }
+
+  claim (fails TooEarly {}) == (not was_full and @schedule.belongs_before(taken, before.count))
+  claim if was_full { fails Full {} }
+  claim if was_full or fails TooEarly {} { identical(self, before) }
+
+  // If the memory fills up on the way, it keeps missed readings, and only for due times that were
+  // skipped.
+  claim if fails Full {} {
+    @guaranteed_readings() == 0
+      and @has_missed_since(before, @count)
+      and (was_full or not @schedule.belongs_before(taken, @count))
+  }
+
+  // A missed reading counts toward the promise like any other.
+  claim 0 <= before.guaranteed_readings() - @guaranteed_readings() <= @count - before.count
+  claim @memory_size() == before.memory_size() and @schedule == before.schedule
+  claim never allocates
+  claim terminates
+
+  _ = taken
   @record(reading)
+}
+
+// Whether it has the readings that it had before, and then missed ones up to `end`.
+spec fn Recorder.has_missed_since(self, before: Recorder, end: Int) -> Bool {
+  before.accepted.is_prefix_of(@accepted)
+    and before.count <= end <= @count
+    and every index in before.count..end { @accepted[index] == :missed }
 }
 
 // Returns the trip so far, for `Trip.unpack`. It's never larger than the memory. This can be called

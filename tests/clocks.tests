@@ -1,7 +1,8 @@
-// Whole trips of a logger that gives each reading's moment. They start at 08:00, with a reading due
-// every minute.
+// Whole trips of a logger that gives each reading's moment. Those that are worked by hand start at
+// 08:00, with a reading due every minute.
 
-import ../coolbox { AllowedRange, Concern, Reading, Recorder, Temperature, TooEarly, Trip }
+import ../coolbox { AllowedRange, Concern, Full, Reading, Recorder, Schedule }
+import ../coolbox { Temperature, TooEarly, Trip }
 import ./samples { every_minute, measured }
 
 const chilled = AllowedRange { low: 20, high: 80 }
@@ -48,4 +49,65 @@ test "a second reading in one minute doesn't stand in for the next" {
   recorder.record_at(measured(47), at(8, 2))
   expect readings_in(recorder) == [measured(45), :missed, measured(47)]
   expect listed(recorder, at(8, 3)) == [(:missed, at(8, 1), at(8, 2), none)]
+}
+
+type Outcome = accepted | full | too_early
+
+fn offer(edit recorder: Recorder, reading: Reading, taken: Moment?) -> Outcome {
+  {
+    if taken is some(moment) {
+      recorder.record_at(reading, moment)
+    } else {
+      recorder.record(reading)
+    }
+  } catch refusal {
+    return match refusal {
+      Full {} => :full
+      TooEarly {} => :too_early
+    }
+  }
+
+  :accepted
+}
+
+// A plain version, which searches for the nearest due time and never gives the recorder a moment.
+fn offer_plainly(edit recorder: Recorder, reading: Reading, taken: Moment?) -> Outcome {
+  if recorder.guaranteed_readings() == 0 { return :full }
+  if taken is some(moment) {
+    var index = -1, due = recorder.schedule.start - recorder.schedule.interval
+    while (moment - (due + recorder.schedule.interval)).abs() < (moment - due).abs() {
+      index += 1
+      due += recorder.schedule.interval
+    }
+
+    if index < recorder.count { return :too_early }
+    for _ in recorder.count..index {
+      recorder.record(:missed) catch _ { return :full }
+    }
+  }
+
+  recorder.record(reading) catch _ { return :full }
+  :accepted
+}
+
+// In microseconds. With so few, moments are often halfway between two due times, or next to that.
+type ShortInterval = Int where 1 <= it <= 6
+
+// How long after the next due time a reading is taken, in microseconds.
+type Delay = Int where -20 <= it <= 300
+
+test "readings with and without moments are recorded as the plain version records them" (
+  offers: List<(Reading, Delay?)>,
+  interval: ShortInterval,
+  start: i8,
+  room: u8,
+) {
+  schedule = Schedule { start: Moment.epoch() + 1us * start, interval: 1us * interval }
+  var recorder = Recorder(22 + Int(room), schedule), plain = copy recorder
+  for (reading, delay) in offers {
+    taken = delay.map(micros => schedule.time_of(plain.count) + 1us * micros)
+    expect offer(edit recorder, reading, taken) == offer_plainly(edit plain, reading, taken)
+    expect recorder.pack() == plain.pack()
+    expect recorder.guaranteed_readings() == plain.guaranteed_readings()
+  }
 }
