@@ -32,6 +32,9 @@ pub fn timed_reading_comes_back(
   reading: Reading,
   taken: Moment,
 ) -> ProofOnly<Bool> {
+  // Over 64 TB, a memory could hold more readings than a Size can count.
+  require recorder.memory_size() <= 1 << 46
+
   claim succeeds and result
 
   earlier = Trip.unpack(recorder.pack()).readings
@@ -102,8 +105,8 @@ pub fn promised_time_is_kept_after_a_pause(
   recorder.count == index + 1
 }
 
-// No reading is accepted after one was refused, so the trip has no hidden hole that would put later
-// readings at the wrong times. What was recorded is packed just as before.
+// No reading is accepted after one was refused as full, so the trip has no hidden hole that would
+// put later readings at the wrong times. What was recorded is packed just as before.
 pub fn full_stays_full(take recorder: Recorder, refused: Reading, later: [Reading]) -> Bool {
   claim result
 

@@ -23,6 +23,16 @@ pub fn Schedule.time_of(self, index: Size) -> Moment {
   @start + @interval * index
 }
 
+// The index of the due time that a reading belongs to, which is negative if it was taken half an
+// interval or more before the start.
+pub fn Schedule.index_of(self, taken: Moment) -> Int {
+  claim @belongs_to(taken, result)
+
+  // Both are doubled, so that half of an odd interval is exact.
+  interval = @interval.micros()
+  (2 * (taken - @start).micros() - interval).ceil_div(2 * interval)
+}
+
 // Whether a reading that was taken then belongs to the due time with this index. That's the nearest
 // one, or the earlier if it's exactly halfway.
 pub spec fn Schedule.belongs_to(self, taken: Moment, index: Int) -> Bool {

@@ -22,6 +22,8 @@ Full is Shown {
   fn text(self) -> Text { "the trip memory is full" }
 }
 
+// The reading's due time is already recorded, or it was taken half an interval or more before the
+// start.
 pub data TooEarly {}
 
 TooEarly is Shown {
@@ -104,7 +106,11 @@ pub inline fn Recorder.record(edit self, reading: Reading) fails Full {
   if reading == @previous { @add_repeat() } else { @add_change(reading) }
 }
 
-// Adds a reading that was taken at this moment, by the logger's own clock.
+// Adds a reading at the due time nearest to when it was taken, by the logger's own clock, after
+// recording any due times that were skipped as missed.
+//
+// After `TooEarly`, nothing has changed and recording can go on. After `Full`, the missed readings
+// that fitted stay.
 pub fn Recorder.record_at(edit self, reading: Reading, taken: Moment) fails Full | TooEarly {
   spec before = old self
   spec was_full = before.guaranteed_readings() == 0
@@ -134,7 +140,10 @@ pub fn Recorder.record_at(edit self, reading: Reading, taken: Moment) fails Full
   claim never allocates
   claim terminates
 
-  _ = taken
+  if @guaranteed_readings() == 0 { fail Full {} }
+  index = @schedule.index_of(taken)
+  if index < @count { fail TooEarly {} }
+  while @count < index { @record(:missed) }
   @record(reading)
 }
 

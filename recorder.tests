@@ -90,6 +90,20 @@ test "a full memory refuses even a repeat, and stays as it was" {
   expect recorder.count == count and recorder.pack() == image
 }
 
+test "recording with a moment allocates nothing, even to refuse" {
+  schedule = every_minute()
+  var recorder = Recorder(100, schedule), refusals = 0
+
+  // An `expect … fails` in here would allocate.
+  allocated = sim.bytes_allocated(() => {
+    recorder.record_at(wild(0), schedule.time_of(500))
+    recorder.record_at(wild(1), schedule.start) catch TooEarly { refusals += 1 }
+    recorder.record_at(wild(1), schedule.time_of(1_000_000)) catch Full { refusals += 1 }
+  })
+
+  expect allocated == 0 and refusals == 2
+}
+
 test "a recorder allocates just its memory, and packing just the packed trip" {
   size = each(22, 100, 4096)
   var recorder = Recorder(22, every_minute()), image = List<u8>()

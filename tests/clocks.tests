@@ -3,7 +3,7 @@
 
 import ../coolbox { AllowedRange, Concern, Full, Reading, Recorder, Schedule }
 import ../coolbox { Temperature, TooEarly, Trip }
-import ./samples { every_minute, measured }
+import ./samples { every_minute, measured, wild }
 
 const chilled = AllowedRange { low: 20, high: 80 }
 
@@ -49,6 +49,48 @@ test "a second reading in one minute doesn't stand in for the next" {
   recorder.record_at(measured(47), at(8, 2))
   expect readings_in(recorder) == [measured(45), :missed, measured(47)]
   expect listed(recorder, at(8, 3)) == [(:missed, at(8, 1), at(8, 2), none)]
+}
+
+test "a reading that's exactly halfway belongs to the earlier due time" {
+  var recorder = Recorder(4096, every_minute())
+  expect recorder.record_at(measured(45), at(7, 59, 30)) fails TooEarly {}
+  expect readings_in(recorder) == []
+
+  (taken, skipped) = each((at(7, 59, 31), 0), (at(8, 0, 30), 0), (at(8, 0, 31), 1))
+  recorder.record_at(measured(45), taken)
+  expect readings_in(recorder) == List.filled(skipped, Reading.missed) + [measured(45)]
+}
+
+test "readings with and without moments can be mixed" {
+  var recorder = Recorder(4096, every_minute())
+  recorder.record(measured(45))
+  recorder.record_at(measured(46), at(8, 2, 59))
+  recorder.record(measured(47))
+  expect readings_in(recorder) == [measured(45), :missed, :missed, measured(46), measured(47)]
+}
+
+test "the promise is kept if every second reading is skipped and the rest are shocks" {
+  var recorder = Recorder(4096, every_minute())
+  expect recorder.guaranteed_readings() == 1164
+  for index in 0..582 { recorder.record_at(wild(index), at(8, 1 + 2 * index)) }
+  expect readings_in(recorder)
+    == List.filled_by(1164, index => if index % 2 == 0 { :missed } else { wild(index / 2) })
+}
+
+test "a memory that fills up in a pause keeps the missed readings, and is then just full" {
+  var recorder = Recorder(26, every_minute())
+  expect recorder.record_at(measured(45), at(9, 0)) fails Full {}
+  expect recorder.record_at(measured(45), each(at(8, 0), at(7, 0), at(8, 4))) fails Full {}
+  expect readings_in(recorder) == List.filled(4, Reading.missed)
+  expect listed(recorder, at(9, 1))
+    == [(:missed, at(8, 0), at(8, 4), none), (:unrecorded, at(8, 4), at(9, 1), none)]
+}
+
+test "a clock that jumps a hundred years fills the memory with missed readings" {
+  var recorder = Recorder(4096, every_minute())
+  recorder.record_at(measured(45), at(8, 0))
+  expect recorder.record_at(measured(45), at(8, 0) + 24h * 36_524) fails Full {}
+  expect readings_in(recorder) == [measured(45)] + List.filled(2_080_576, Reading.missed)
 }
 
 type Outcome = accepted | full | too_early
