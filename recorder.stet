@@ -143,7 +143,7 @@ pub fn Recorder.record_at(edit self, reading: Reading, taken: Moment) fails Full
   if @guaranteed_readings() == 0 { fail Full {} }
   index = @schedule.index_of(taken)
   if index < @count { fail TooEarly {} }
-  while @count < index { @record(:missed) }
+  for _ in @count..index { @record(:missed) }
   @record(reading)
 }
 
