@@ -5,43 +5,49 @@ A lossless coder for a specimen courier's temperature logger. It records tempera
 Add this folder to your project with `stet add FOLDER lab/coolbox`.
 
 ```stet
-import lab/coolbox { AllowedRange, Measurement, Reading, Recorder, Schedule, Trip }
+import lab/coolbox { AllowedRange, Full, Measurement, Reading, Recorder, Schedule, TooEarly, Trip }
 
 fn main() {
   // On the road. Temperatures are in tenths of a degree Celsius.
   start = Moment.from_seconds(1_800_000_000)
   var recorder = Recorder(4096, Schedule { start, interval: 1m })
-  readings: List<Reading> = [
-    :measured(Measurement { temperature: 45 }),
-    :measured(Measurement { temperature: 93, lid: :open, jolt: 2 }),
-    :missed,
+  readings: List<(Reading, Moment)> = [
+    (:measured(Measurement { temperature: 45 }), start),
+    (:measured(Measurement { temperature: 46 }), start + 10s),  // A second one in that minute.
+    (:missed, start + 1m),  // The sensors gave no answer, and then the logger slept.
+    (:measured(Measurement { temperature: 93, lid: :open, jolt: 2 }), start + 30m),
   ]
 
-  for reading in readings {
-    // A full memory keeps what it has, so go on to pack it. The rest is listed as unrecorded.
-    recorder.record(reading) catch _ { break }
+  for (reading, taken) in readings {
+    recorder.record_at(reading, taken) catch refusal {
+      match refusal {
+        TooEarly {} => continue  // Nothing has changed, and recording can go on.
+        Full {} => break         // Pack what it has. The rest is listed as unrecorded.
+      }
+    }
   }
 
   Console.print("{recorder.guaranteed_time() / 1h} more hours are guaranteed")
 
   // At delivery.
   trip = Trip.unpack(recorder.pack(), max_readings: 3_000_000)
-  for period in trip.periods_outside(AllowedRange { low: 20, high: 80 }, delivered: start + 3m) {
+  for period in trip.periods_outside(AllowedRange { low: 20, high: 80 }, delivered: start + 31m) {
     Console.print("{period.concern} from {period.start} to {period.end}")
   }
 }
 ```
 ```text
 19 more hours are guaranteed
-too_warm from 2027-01-15T08:01:00.000Z to 2027-01-15T08:02:00.000Z
-missed from 2027-01-15T08:02:00.000Z to 2027-01-15T08:03:00.000Z
+missed from 2027-01-15T08:01:00.000Z to 2027-01-15T08:30:00.000Z
+too_warm from 2027-01-15T08:30:00.000Z to 2027-01-15T08:31:00.000Z
 ```
 
 | Call | What it does |
 |-|-|
 | `Recorder(memory_size, schedule)` | Starts a trip in a memory of 22 bytes or more. |
-| `recorder.record(reading)` | Adds the reading that's due next. Call it once in every interval, with `:missed` if there was no reading. The next is due at `schedule.time_of(recorder.count)`, so after a pause, record `:missed` until that catches up. It fails with `Full` once nothing more can be guaranteed. |
-| `recorder.guaranteed_readings()`, `guaranteed_time()` | Says how much more is sure to fit, whatever the readings are. |
+| `recorder.record_at(reading, taken)` | Adds a reading at the due time nearest to `taken`, which is by the logger's own clock, and records any due times that were skipped as missed. It fails with `TooEarly` if that due time is already recorded or is before the start, and with `Full` once nothing more can be guaranteed. |
+| `recorder.record(reading)` | Adds the reading that's due next, for a logger with no clock. Call it once in every interval, with `:missed` if there was no reading. It fails only with `Full`, and can be mixed with `record_at`. |
+| `recorder.guaranteed_readings()`, `guaranteed_time()` | Says how much more is sure to fit, whatever the readings are. Skipped due times count as readings. |
 | `recorder.pack()` | Returns a copy of the trip so far, as bytes to send or save. Recording can go on. |
 | `Trip.unpack(bytes, max_readings)` | Returns the schedule and the readings, or fails with `Damaged`. A byte can stand for 512 readings, which take 3 KB, so pass `max_readings` if the bytes could come from anyone else. Without it there's no limit. |
 | `trip.periods_outside(allowed, delivered)` | Lists the periods that were too cold, too warm, missed, or unrecorded because the readings ended before delivery. Both limits are allowed. Give `delivered` by the logger's own clock. |
@@ -64,9 +70,11 @@ Repeats are coded as runs, and changes with adaptive Rice codes, with separate s
 proved.stet states the rules that span several calls, in terms of the package's public functions.
 
 - Every accepted reading comes back exactly and in order, with missed ones still marked as missed, and so does the schedule. That holds for any readings and any size of memory, whenever the trip is packed, and after the memory has filled up.
-- The promised number of readings is always accepted, whatever they are. A new recorder promises one for every three and a half bytes after the first 22.
-- The promised time is exactly one interval for each promised reading, and every reading that's due within it is accepted. Reading n is due exactly n intervals after the start. Times stop at the end of the clock, about 18,000 years from now, and the promised time stops at about 36,000 years.
-- A reading is refused exactly when the promise is zero, and then at most seven bytes are unused. A refusal changes nothing, and every later reading is refused too.
+- A reading that's accepted with its moment is recorded at the nearest due time, or at the earlier one if it's exactly halfway. Every due time that was skipped is recorded as missed, and the earlier readings stay. So it comes back within half an interval of its moment, which is proved for any memory of up to 64 TB.
+- There's always room for the promised number of readings, whatever they are. A new recorder promises one for every three and a half bytes after the first 22.
+- The promised time is exactly one interval for each promised reading, and every reading that's due within it is accepted, however long the pause before it. Reading n is due exactly n intervals after the start. Times stop at the end of the clock, about 18,000 years from now, and the promised time stops at about 36,000 years.
+- A reading is refused as full exactly when the promise is zero, or reaches zero on the due times that it skipped. Then at most seven bytes are unused, and every later reading is refused as full too. The refusal changes nothing, except that the missed readings which fitted stay.
+- Unless the memory is already full, a reading is refused as too early exactly when it was taken half an interval or more before the next due time. That changes nothing.
 - The packed trip is never larger than the memory.
 - A moment between the start and delivery is in a listed period unless its reading was measured and within the range, and then it's in none. Every reading that's missed or out of range is listed, even one after delivery, and the list is empty only if there's nothing to list.
 - Periods are in order and don't overlap, and each has just the readings of its kind, their times and their worst temperature. Unrecorded time is listed once, at the end, with no readings and no temperature.
@@ -74,12 +82,13 @@ proved.stet states the rules that span several calls, in terms of the package's 
 - Unpacking never reads on once it has more than `max_readings` readings, even in bytes that turn out to be damaged. A trip within that limit comes back whole, and one over it is refused, never shortened.
 - No reading and no bytes can make the package panic, short of running out of memory. Listing the periods always ends, and so does unpacking, with at most 512 readings for each byte.
 
-The proofs rely on the claims of Stet's own libraries, such as its CRC-32. They can't know that a caller records once in every interval, or that `delivered` is by the logger's clock. If either is wrong, so are the periods' times, and time that wasn't measured can go unlisted.
+The proofs rely on the claims of Stet's own libraries, such as its CRC-32. They can't know that a caller of `record` records once in every interval, or that `delivered` is by the logger's clock. If either is wrong, so are the periods' times, and time that wasn't measured can go unlisted.
 
 ## What's only tested, or checked in another way
 - The exact bytes of the format, and so how small a calm trip is, are only tested. The proofs show that the recorder and the unpacker agree with each other, and would still pass if both changed alike. So generated trips are also compared, byte for byte, with a plain version of the format, and one saved trip has to stay as it is.
+- That a trip with moments has the same bytes as one whose missed readings were recorded one by one is only tested. So is the time that a pause takes to record, which grows with its length: test/clock_jump.stet fills 4,096 bytes in one call, and allows a second.
 - Other damage, such as two changed bytes, is left to the CRC-32, which is checked on every unpacking. It misses about one in four billion random corruptions, and doesn't stop deliberate tampering. Which kind of `Damaged` is reported is only tested.
 - How many bytes unpacking allocates is only tested. Without `max_readings`, a forged megabyte can take 3 GB, and `stet check` warns a server that leaves it out.
-- Recording never allocates. The compiler checks that in this package's native build, and an importer can have its own checked with `claim never allocates`, except in JavaScript. That a new recorder allocates just `memory_size` bytes is only tested. Its own fields come on top, and `pack` needs room for a copy.
+- Recording never allocates, with or without a moment. The compiler checks that in this package's native build, and an importer can have its own checked with `claim never allocates`, except in JavaScript. That a new recorder allocates just `memory_size` bytes is only tested. Its own fields come on top, and `pack` needs room for a copy.
 - A memory under 22 bytes, an interval that isn't positive, or a range whose low limit is above its high one is a caller's mistake, and panics where the value is made.
 - test/install.sh adds the package to an empty project, expects no warning about a loop or a panic, and runs the example above.

@@ -1,6 +1,8 @@
 // A courier's eight-hour round, logged every ten seconds into four kilobytes, and then delivered.
 
-import coolbox { AllowedRange, Measurement, Period, Reading, Recorder, Schedule, Temperature, Trip }
+import coolbox {
+  AllowedRange, Full, Measurement, Period, Reading, Recorder, Schedule, Temperature, TooEarly, Trip,
+}
 import random
 import time
 
@@ -57,8 +59,14 @@ fn main() {
       Console.print("{clock(schedule.time_of(index))}  {minutes} more minutes are guaranteed")
     }
 
-    // The rest of the trip would be listed as not recorded.
-    recorder.record(sensors.read(index)) catch _ { break }
+    // Stands in for the logger's clock. It wakes a little after each due time.
+    taken = schedule.time_of(index) + 300ms
+    recorder.record_at(sensors.read(index), taken) catch refusal {
+      match refusal {
+        TooEarly {} => continue
+        Full {} => break  // The rest of the trip would be listed as not recorded.
+      }
+    }
   }
 
   packed = recorder.pack()
