@@ -93,6 +93,24 @@ test "a clock that jumps a hundred years fills the memory with missed readings" 
   expect readings_in(recorder) == [measured(45)] + List.filled(2_080_576, Reading.missed)
 }
 
+fn steady(count: Int) -> Recorder {
+  var recorder = Recorder(4096, every_minute())
+  for minute in 0..count { recorder.record_at(measured(45), at(8, minute)) }
+  recorder
+}
+
+test "a delivery before the start is refused" {
+  recorder = each(steady(0), steady(10), warm_after_a_sleep())
+  delivered = each(at(7, 45), at(7, 59, 59), at(8, 0) - 1us)
+  expect listed(recorder, delivered) fails _
+}
+
+test "a delivery at the start is answered" {
+  expect listed(steady(each(0, 10)), at(8, 0)) == []
+  expect listed(warm_after_a_sleep(), at(8, 0))
+    == [(:missed, at(8, 20), at(8, 50), none), (:too_warm, at(8, 50), at(8, 51), 93)]
+}
+
 type Outcome = accepted | full | too_early
 
 fn offer(edit recorder: Recorder, reading: Reading, taken: Moment?) -> Outcome {
