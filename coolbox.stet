@@ -29,3 +29,4 @@ pub type Damaged = layout.Damaged
 pub type AllowedRange = trip.AllowedRange
 pub type Period = trip.Period
 pub type Concern = trip.Concern
+pub type DeliveredBeforeStart = trip.DeliveredBeforeStart

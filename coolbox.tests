@@ -22,4 +22,9 @@ test "failures say what went wrong" {
   expect "{Damaged.unknown_version(255)}" == "the trip's format is version 255, and not 1"
   expect "{Damaged.too_many_readings(9)}"
     == "the trip has more readings than max_readings, which is 9"
+
+  early = DeliveredBeforeStart { delivered: Moment.epoch(), start: Moment.epoch() + 15m }
+  expect "{early}"
+    == "the clocks disagree: the delivery at 1970-01-01T00:00:00.000Z"
+      + " is before the trip's start at 1970-01-01T00:15:00.000Z"
 }

@@ -20,35 +20,55 @@ pub data Period {
   worst: Temperature?,
 }
 
+pub data DeliveredBeforeStart { delivered: Moment, start: Moment }
+
+DeliveredBeforeStart is Shown {
+  fn text(self) -> Text {
+    "the clocks disagree: the delivery at {@delivered} is before the trip's start at {@start}"
+  }
+}
+
 // Lists the periods that were too cold, too warm or not measured, in order. A gap is never filled
 // in by guessing, so the list is empty only if the whole trip was measured and within the range.
-pub fn Trip.periods_outside(self, allowed: AllowedRange, delivered: Moment) -> List<Period> {
+pub fn Trip.periods_outside(self, allowed: AllowedRange, delivered: Moment) -> List<Period>
+    fails DeliveredBeforeStart {
   claim terminates
+  claim fails == (delivered < @schedule.start)
 
   // Every reading that's missed or out of range is in a period.
-  claim every index, reading in @readings {
-    is_fine(reading, allowed) or any period in result { period.has(index) }
+  claim if succeeds {
+    every index, reading in @readings {
+      is_fine(reading, allowed) or any period in result { period.has(index) }
+    }
   }
 
-  // A trip is called fine exactly when it was measured up to delivery, and always within the range.
-  claim result.is_empty()
+  // A trip is called fine exactly when it had started by delivery, was measured up to then, and was
+  // always within the range.
+  claim (succeeds and result.is_empty())
     == ((every reading in @readings { is_fine(reading, allowed) })
-      and delivered <= @schedule.time_of(@readings.size))
+      and @schedule.start <= delivered <= @schedule.time_of(@readings.size))
 
   // Each period tells the truth, and they're in order and don't overlap.
-  claim every period in result {
-    @is_true_period(period, allowed) or @is_true_ending(period, delivered)
+  claim if succeeds {
+    every period in result {
+      @is_true_period(period, allowed) or @is_true_ending(period, delivered)
+    }
   }
 
-  claim every at in 1..result.size {
-    result[at - 1].first + result[at - 1].count <= result[at].first
-      and result[at - 1].end <= result[at].start
+  claim if succeeds {
+    every at in 1..result.size {
+      result[at - 1].first + result[at - 1].count <= result[at].first
+        and result[at - 1].end <= result[at].start
+    }
   }
 
   // If the readings end before delivery, the list says so once, at its end.
-  claim every at in 0..result.size - 1 { result[at].concern != :unrecorded }
+  claim if succeeds {
+    every at in 0..result.size - 1 { result[at].concern != :unrecorded }
+  }
+
   claim if @schedule.time_of(@readings.size) < delivered {
-    result.last() is some(last) and @is_true_ending(last, delivered)
+    succeeds and result.last() is some(last) and @is_true_ending(last, delivered)
   }
 
   var periods = List<Period>(), index = 0

@@ -44,7 +44,8 @@ test "the time between the last reading and delivery is unrecorded" {
 }
 
 test "a delivery time that's too early hides nothing" {
-  expect periods_of([measured(50), measured(99)], minute(-5)) == [period(:too_warm, 1, 1, 99)]
+  expect periods_of([measured(50), measured(99)], minute(0)) == [period(:too_warm, 1, 1, 99)]
+  expect periods_of([measured(50), measured(99)], minute(-5)) fails DeliveredBeforeStart { .. }
 }
 
 test "a warm reading is listed even if its time is beyond the end of the clock" {
@@ -72,6 +73,11 @@ test "the periods agree with grouping the readings" (levels: List<Level?>, minut
   }
 
   delivered = minute(readings.size + minutes_late)
+  if delivered < minute(0) {
+    expect periods_of(readings, delivered) fails DeliveredBeforeStart { .. }
+    return
+  }
+
   if minutes_late > 0 {
     expected.push(Period { ..period(:unrecorded, first, 0), end: delivered })
   }

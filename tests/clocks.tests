@@ -1,8 +1,10 @@
 // Whole trips of a logger that gives each reading's moment. Those that are worked by hand start at
 // 08:00, with a reading due every minute.
 
-import ../coolbox { AllowedRange, Concern, Full, Reading, Recorder, Schedule }
-import ../coolbox { Temperature, TooEarly, Trip }
+import ../coolbox {
+  AllowedRange, Concern, DeliveredBeforeStart, Full, Reading, Recorder, Schedule, Temperature,
+  TooEarly, Trip,
+}
 import ./samples { every_minute, measured, wild }
 
 const chilled = AllowedRange { low: 20, high: 80 }
@@ -102,7 +104,7 @@ fn steady(count: Int) -> Recorder {
 test "a delivery before the start is refused" {
   recorder = each(steady(0), steady(10), warm_after_a_sleep())
   delivered = each(at(7, 45), at(7, 59, 59), at(8, 0) - 1us)
-  expect listed(recorder, delivered) fails _
+  expect listed(recorder, delivered) fails DeliveredBeforeStart { delivered, start: at(8, 0) }
 }
 
 test "a delivery at the start is answered" {
