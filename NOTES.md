@@ -1,8 +1,5 @@
 # Notes
 
-## Open questions about the spec
-- **What if the logger's clock and the lab's disagree?** The delivery time is believed. If the logger's clock is an hour fast and its memory fills up, the unrecorded time comes out an hour short, or isn't listed. A trip with no readings is called fine if it's delivered before its start. A delivery before the start could be refused, and the format could note that a reading was refused.
-
 ## Rules that must always hold
 1. Every reading that was accepted comes back exactly and in order, and a missed one comes back as missed.
 2. If the logger promises me n more readings, it has room for the next n, however wild they are. A due time that was skipped counts as one.
@@ -12,6 +9,7 @@
 6. A damaged memory is refused, and never crashes the program that unpacks it. Even one with a forged checksum can't make it hold more readings than the limit that I set.
 7. A reading that's accepted with its moment comes back at a due time within half an interval of that moment, and every due time that was skipped comes back as missed.
 8. A reading that belongs to a due time within the guaranteed time is never refused as full, however long the pause before it.
+9. A trip that's delivered before its start is never called fine.
 
 ## Other rules
 - A shock is either a blow or a leap in temperature: any change for which Rice codes would be no shorter than the plain values.
@@ -24,6 +22,7 @@
 - A reading is too early if its due time is already recorded, even as missed, or if it was taken half an interval or more before the start. That changes nothing. A memory that's already full refuses as full, whatever the moment.
 - A reading stands for the time from when it's due until the next is. So a period ends when the first reading after it is due.
 - Missed readings between two warm ones split them into two periods.
-- A delivery time before the end of the readings hides none of them.
+- A delivery before the start is refused, because the clocks disagree. One from the start on is believed, and hides no readings even if it's before their end.
+- No other error of a clock is guessed at. A clock that jumps forward is believed.
 - A damaged trip is refused whole, and so is one with extra bytes after it. Nothing is salvaged.
 - A recorder can't be resumed from packed bytes. After a restart, the caller begins a new trip.

@@ -50,9 +50,16 @@ too_warm from 2027-01-15T08:30:00.000Z to 2027-01-15T08:31:00.000Z
 | `recorder.guaranteed_readings()`, `guaranteed_time()` | Says how much more is sure to fit, whatever the readings are. Skipped due times count as readings. |
 | `recorder.pack()` | Returns a copy of the trip so far, as bytes to send or save. Recording can go on. |
 | `Trip.unpack(bytes, max_readings)` | Returns the schedule and the readings, or fails with `Damaged`. A byte can stand for 512 readings, which take 3 KB, so pass `max_readings` if the bytes could come from anyone else. Without it there's no limit. |
-| `trip.periods_outside(allowed, delivered)` | Lists the periods that were too cold, too warm, missed, or unrecorded because the readings ended before delivery. Both limits are allowed. Give `delivered` by the logger's own clock. |
+| `trip.periods_outside(allowed, delivered)` | Lists the periods that were too cold, too warm, missed, or unrecorded because the readings ended before delivery. Both limits are allowed. It fails with `DeliveredBeforeStart` if `delivered` is before the trip's start, since the clocks then disagree. |
 
 demo/main.stet logs a whole round, and builds with `stet build demo/main.stet -o tmp/demo`.
+
+## If a clock is wrong
+A delivery before the start is the only error of a clock that the input shows, so the others are believed.
+
+- If the logger's clock is ahead of the lab's by no more than the trip took, that much unrecorded time at the end can go unlisted. Giving `delivered` by the logger's own clock avoids that.
+- A clock that jumps forward is believed. The time that it skipped is recorded as missed readings, which can fill the memory.
+- After a clock jumps back, readings are refused as too early until it catches up. A refused reading isn't kept, however warm it was.
 
 ## How much fits
 Repeats are coded as runs, and changes with adaptive Rice codes, with separate statistics for an open and a closed lid. A shock is stored as plain values, so no reading uses up more than 28 bits. codec/layout.stet describes the format.
@@ -76,13 +83,14 @@ proved.stet states the rules that span several calls, in terms of the package's 
 - A reading is refused as full exactly when the promise is zero, or reaches zero on the due times that it skipped. Then at most seven bytes are unused, and every later reading is refused as full too. The refusal changes nothing, except that the missed readings which fitted stay.
 - Unless the memory is already full, a reading is refused as too early exactly when it was taken half an interval or more before the next due time. That changes nothing.
 - The packed trip is never larger than the memory.
+- Listing the periods is refused exactly when the delivery is before the start, so such a trip is never called fine. Every other delivery gets a list.
 - A moment between the start and delivery is in a listed period unless its reading was measured and within the range, and then it's in none. Every reading that's missed or out of range is listed, even one after delivery, and the list is empty only if there's nothing to list.
 - Periods are in order and don't overlap, and each has just the readings of its kind, their times and their worst temperature. Unrecorded time is listed once, at the end, with no readings and no temperature.
 - A packed trip is refused if any one byte is changed, if it's cut short, or if it has extra bytes after it. Nothing is accepted unless its CRC-32 is right.
 - Unpacking never reads on once it has more than `max_readings` readings, even in bytes that turn out to be damaged. A trip within that limit comes back whole, and one over it is refused, never shortened.
 - No reading and no bytes can make the package panic, short of running out of memory. Listing the periods always ends, and so does unpacking, with at most 512 readings for each byte.
 
-The proofs rely on the claims of Stet's own libraries, such as its CRC-32. They can't know that a caller of `record` records once in every interval, or that `delivered` is by the logger's clock. If either is wrong, so are the periods' times, and time that wasn't measured can go unlisted.
+The proofs rely on the claims of Stet's own libraries, such as its CRC-32. They can't know that a caller of `record` records once in every interval, or that the clocks are right. If either is wrong, so are the periods' times, and time that wasn't measured can go unlisted.
 
 ## What's only tested, or checked in another way
 - The exact bytes of the format, and so how small a calm trip is, are only tested. The proofs show that the recorder and the unpacker agree with each other, and would still pass if both changed alike. So generated trips are also compared, byte for byte, with a plain version of the format, and one saved trip has to stay as it is.

@@ -20,6 +20,7 @@ pub data Period {
   worst: Temperature?,
 }
 
+// The logger's clock or the lab's is wrong, so nobody can tell how much of the trip was measured.
 pub data DeliveredBeforeStart { delivered: Moment, start: Moment }
 
 DeliveredBeforeStart is Shown {
@@ -69,6 +70,10 @@ pub fn Trip.periods_outside(self, allowed: AllowedRange, delivered: Moment) -> L
 
   claim if @schedule.time_of(@readings.size) < delivered {
     succeeds and result.last() is some(last) and @is_true_ending(last, delivered)
+  }
+
+  if delivered < @schedule.start {
+    fail DeliveredBeforeStart { delivered, start: @schedule.start }
   }
 
   var periods = List<Period>(), index = 0
