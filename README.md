@@ -76,11 +76,11 @@ Repeats are coded as runs, and changes with adaptive Rice codes, with separate s
 ## What's proved
 proved.stet states the rules that span several calls, in terms of the package's public functions.
 
-- Every accepted reading comes back exactly and in order, with missed ones still marked as missed, and so does the schedule. That holds for any readings and any size of memory, whenever the trip is packed, and after the memory has filled up.
+- Every accepted reading comes back exactly and in order, with missed ones still marked as missed, and so does the schedule. That holds for any readings, whenever the trip is packed, and after the memory has filled up. Without moments, it holds for any size of memory.
 - A reading that's accepted with its moment is recorded at the nearest due time, or at the earlier one if it's exactly halfway. Every due time that was skipped is recorded as missed, and the earlier readings stay. So it comes back within half an interval of its moment, which is proved for any memory of up to 64 TB.
 - There's always room for the promised number of readings, whatever they are. A new recorder promises one for every three and a half bytes after the first 22.
 - The promised time is exactly one interval for each promised reading, and every reading that's due within it is accepted, however long the pause before it. Reading n is due exactly n intervals after the start. Times stop at the end of the clock, about 18,000 years from now, and the promised time stops at about 36,000 years.
-- A reading is refused as full exactly when the promise is zero, or reaches zero on the due times that it skipped. Then at most seven bytes are unused, and every later reading is refused as full too. The refusal changes nothing, except that the missed readings which fitted stay.
+- A reading is always refused as full when the promise is zero, and otherwise only if the due times that it skipped bring the promise to zero. Then at most seven bytes are unused, and every later reading is refused as full too. The refusal changes nothing, except that the missed readings which fitted stay.
 - Unless the memory is already full, a reading is refused as too early exactly when it was taken half an interval or more before the next due time. That changes nothing.
 - The packed trip is never larger than the memory.
 - Listing the periods is refused exactly when the delivery is before the start, so such a trip is never called fine. Every other delivery gets a list.
