@@ -10,6 +10,9 @@
 7. A reading that's accepted with its moment comes back at a due time within half an interval of that moment, and every due time that was skipped comes back as missed.
 8. A reading that belongs to a due time within the guaranteed time is never refused as full, however long the pause before it.
 9. A trip that's delivered before its start is never called fine.
+10. Whenever and however often the power goes, the readings of the trip's last finished save come back exactly, and none comes back that wasn't recorded.
+11. A resumed recorder keeps the promise that it made when it was saved.
+12. One changed byte in the store, after a finished save, never gives a different trip.
 
 ## Other rules
 - A shock is either a blow or a leap in temperature: any change for which Rice codes would be no shorter than the plain values.
@@ -25,4 +28,12 @@
 - A delivery before the start is refused, because the clocks disagree. One from the start on is believed, and hides no readings even if it's before their end.
 - No other error of a clock is guessed at. A clock that jumps forward is believed.
 - A damaged trip is refused whole, and so is one with extra bytes after it. Nothing is salvaged.
-- A recorder can't be resumed from packed bytes. After a restart, the caller begins a new trip.
+- A recorder is resumed from its store, and never from packed bytes. A store is at most 64 bytes larger than the memory.
+- A recorder can be saved at any time. That changes neither the trip, the promise nor the packed bytes, and never allocates. Resuming allocates only the recorder's memory.
+- A save writes at most 100 bytes, plus four for each reading, measured or missed, since the last finished save.
+- After a cut, resuming gives the trip of the last finished save or of an interrupted one, and later cuts never lose what it gave. A write that fails with the power on interrupts its save just as a cut does, and the next save that finishes holds everything.
+- A trip's first save works whatever the store held, and once it has finished, an earlier trip never comes back. Until one of its saves has finished, a cut gives the new trip, the earlier trip whole, or a refusal, which is as damaged unless the store is still blank.
+- A save doesn't read the store. So a recorder belongs to one store, and once that's been resumed from, only the resumed recorder may save to it.
+- After resuming, a reading without a moment is refused as needing one until a reading with a moment has been accepted. That changes nothing, and a full memory still refuses as full.
+- A store whose every byte is 0, or whose every byte is 255, holds no trip. One that has no bytes, is cut short or is extended is damaged.
+- A changed byte gives the last finished save or a refusal as damaged, and never an older save. Even a forged store never crashes the caller, or gives a recorder that breaks its promise.
