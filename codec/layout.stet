@@ -13,7 +13,7 @@
 import crc
 import ../reading { Schedule }
 
-const version = 1
+pub const version = 1
 
 pub const header_size = 1
 
@@ -53,8 +53,7 @@ pub fn seal(edit image: [u8], schedule: Schedule) {
 
   at = image.size - trailer_size
   image[0] = version
-  image.store_le64(at, u64.wrap(schedule.start.micros()))
-  image.store_le64(at + 8, u64(schedule.interval.micros()))
+  store_schedule(edit image, at, schedule)
   image.store_le32(at + 16, crc.crc32(0, image[..at + 16]))
 }
 
@@ -66,9 +65,21 @@ pub fn unseal(image: [u8]) -> Schedule fails Damaged {
   if image[0] != version { fail :unknown_version(image[0]) }
   at = image.size - trailer_size
   if image.load_le32(at + 16) != crc.crc32(0, image[..at + 16]) { fail :wrong_checksum }
+  load_schedule(image, at)
+}
 
-  start = Moment.checked_from_micros(Int.wrap(image.load_le64(at))) else fail :bad_schedule
-  interval = Duration.checked_from_micros(Int.wrap(image.load_le64(at + 8))) else fail :bad_schedule
+pub fn store_schedule(edit bytes: [u8], at: Int, schedule: Schedule) {
+  require 0 <= at <= bytes.size - 16
+
+  bytes.store_le64(at, u64.wrap(schedule.start.micros()))
+  bytes.store_le64(at + 8, u64(schedule.interval.micros()))
+}
+
+pub fn load_schedule(bytes: [u8], at: Int) -> Schedule fails Damaged {
+  require 0 <= at <= bytes.size - 16
+
+  start = Moment.checked_from_micros(Int.wrap(bytes.load_le64(at))) else fail :bad_schedule
+  interval = Duration.checked_from_micros(Int.wrap(bytes.load_le64(at + 8))) else fail :bad_schedule
   if interval <= 0s { fail :bad_schedule }
   Schedule { start, interval }
 }

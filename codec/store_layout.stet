@@ -1,0 +1,108 @@
+// How a trip is laid out in a store, such as an EEPROM. Numbers are little-endian.
+//
+//   1 byte     the format's version, which is 1, or 0 until a trip's first save has finished
+//   1 byte     the selector, whose lowest bit says which of the two marks counts
+//   20 bytes   mark 0
+//   20 bytes   mark 1
+//   24 bytes   the header: the memory's size, and then the start and the interval of layout.stet
+//   the rest   the whole bytes of the codes, and then whatever the store held before
+//
+// The header and the codes are the body, which is only ever added to. All that changes from one
+// save to the next is in a mark:
+//
+//   8 bytes    how many bytes of codes there are
+//   4 bytes    the ending, which is what a packed trip has after those bytes, padded with zeros
+//   4 bytes    the CRC-32 of the body
+//   4 bytes    the CRC-32 of the mark's other bytes
+//
+// saving.stet says in what order they're written.
+
+import crc
+import ../reading { Schedule }
+import ./layout { Damaged }
+
+pub const mark_size = 20
+pub const header_size = 24
+
+pub const version_at = 0
+pub const selector_at = 1
+pub const header_at = 2 + 2 * mark_size
+pub const codes_at = header_at + header_size
+
+// Stands in for the version during a trip's first save.
+pub const unfinished = 0
+
+// A memory always keeps this many bytes from its whole bytes of codes, as it has to end the trip.
+const kept_free = layout.header_size + 1 + layout.trailer_size
+
+// Which of the two marks.
+pub type Slot = Int where 0 <= it <= 1
+
+pub fn mark_at(slot: Slot) -> Int { 2 + slot * mark_size }
+
+pub fn selected_slot(store: [u8]) -> Slot {
+  require store.size > selector_at
+
+  Int(store[selector_at] % 2)
+}
+
+pub fn size_for(memory_size: Size) -> Int { codes_at + memory_size - kept_free }
+
+// The store is blank.
+pub data NoTrip {}
+
+NoTrip is Shown {
+  fn text(self) -> Text { "the store holds no trip" }
+}
+
+// What one save keeps of a recorder.
+pub data Snapshot { memory_size: Size, schedule: Schedule, codes: [u8], ending: u32 }
+  where codes.size + kept_free <= memory_size
+
+pub fn Snapshot.header(self) -> [u8; header_size] {
+  var header = [u8(0); header_size]
+  header.store_le64(0, u64(@memory_size))
+  layout.store_schedule(edit header, 8, @schedule)
+  header
+}
+
+pub fn Snapshot.mark(self, body_checksum: u32) -> [u8; mark_size] {
+  var mark = [u8(0); mark_size]
+  mark.store_le64(0, u64(@codes.size))
+  mark.store_le32(8, @ending)
+  mark.store_le32(12, body_checksum)
+  mark.store_le32(16, crc.crc32(0, mark[..16]))
+  mark
+}
+
+// Checks everything but the codes, and returns what the selected mark stands for. The other mark is
+// never a fallback, since it may be from an older save.
+pub fn open(store: [u8]) -> Snapshot fails NoTrip | Damaged {
+  if is_blank(store) { fail NoTrip {} }
+  if store.size < codes_at { fail Damaged.too_short }
+  if store[version_at] == unfinished { fail Damaged.wrong_checksum }
+  if store[version_at] != layout.version { fail Damaged.unknown_version(store[version_at]) }
+
+  memory_size = store.size - codes_at + kept_free
+  if store.load_le64(header_at) != u64(memory_size) { fail Damaged.wrong_checksum }
+
+  // The mark is checked by itself first, since it says what the body's checksum covers.
+  at = mark_at(selected_slot(store))
+  mark = store[at..at + mark_size]
+  if mark.load_le32(16) != crc.crc32(0, mark[..16]) { fail Damaged.wrong_checksum }
+  if mark.load_le64(0) > u64(store.size - codes_at) { fail Damaged.bad_codes }
+  end = codes_at + Int(mark.load_le64(0))
+  if mark.load_le32(12) != crc.crc32(0, store[header_at..end]) { fail Damaged.wrong_checksum }
+
+  Snapshot {
+    memory_size,
+    schedule: layout.load_schedule(store, header_at + 8),
+    codes: store[codes_at..end],
+    ending: mark.load_le32(8),
+  }
+}
+
+// A store with no bytes at all has been cut short.
+fn is_blank(store: [u8]) -> Bool {
+  store.size > 0 and (store.all(byte => byte == 0) or store.all(byte => byte == 255))
+}
