@@ -1,0 +1,137 @@
+// The order in which a save writes a store, so that the power can go at any byte:
+//
+//   1. the new bytes of the body, which no mark covers yet
+//   2. the mark that isn't selected
+//   3. the selector, when both marks are whole, so that any value picks the old save or the new
+//   4. the other mark, so that a changed selector can't bring the old save back
+//
+// A trip's first save can't know what the store holds, so it clears the version before all that,
+// and sets it afterward.
+
+import crc
+import ./layout
+import ./store_layout { Slot, Snapshot, mark_size }
+
+type Stage =
+  | unsaved  // No save of this trip has finished.
+  | sure     // The store selects `slot`.
+  | unsure   // Writing the selector failed, so it may select either mark. Both are whole.
+
+// What a recorder knows of its store. The newest whole mark is in `slot`, and covers `codes_size`
+// bytes of codes, with which the body's CRC-32 is `checksum`.
+pub type Saver { stage: Stage, slot: Slot, pub readonly codes_size: Size, checksum: u32 }
+
+pub fn Saver.new() -> Saver {
+  Saver { stage: :unsaved, slot: 0, codes_size: 0, checksum: 0 }
+}
+
+// Takes over a store from which `snapshot` was opened.
+pub fn Saver.resume(store: [u8], snapshot: Snapshot) -> Saver {
+  require store.size > store_layout.selector_at
+
+  Saver {
+    stage: :sure,
+    slot: store_layout.selected_slot(store),
+    codes_size: snapshot.codes.size,
+    checksum: crc.crc32(crc.crc32(0, snapshot.header()), snapshot.codes),
+  }
+}
+
+// The snapshot's codes have to begin with those that were saved before.
+pub fn Saver.save<E>(edit self, snapshot: Snapshot, write: fn(Size, u8) fails E) {
+  require @codes_size <= snapshot.codes.size
+
+  plan = Plan(self, snapshot)
+  for step in 0..plan.steps() {
+    // This comes first, so that it's right however the write ends.
+    self = plan.saver_during(step)
+    (at, byte) = plan.write(step)
+    write(at, byte)
+  }
+
+  self = plan.after
+}
+
+// The writes of one save, each of which is a step.
+type Plan {
+  before: Saver,
+  after: Saver,
+  header: [u8; store_layout.header_size],
+  codes: [u8],
+  mark: [u8; mark_size],
+}
+
+fn Plan.new(before: Saver, snapshot: Snapshot) -> Plan {
+  require before.codes_size <= snapshot.codes.size
+
+  header = snapshot.header()
+  earlier = if before.stage == :unsaved { crc.crc32(0, header) } else { before.checksum }
+  checksum = crc.crc32(earlier, snapshot.codes[before.codes_size..])
+  Plan {
+    before,
+    after: Saver { stage: :sure, slot: 1 - before.slot, codes_size: snapshot.codes.size, checksum },
+    header,
+    codes: snapshot.codes,
+    mark: snapshot.mark(checksum),
+  }
+}
+
+fn Plan.is_first(self) -> Bool { @before.stage == :unsaved }
+
+// The step at which each part begins. One step comes before them, unless the saver is sure.
+fn Plan.header_step(self) -> Int { Int(@before.stage != :sure) }
+
+fn Plan.codes_step(self) -> Int {
+  @header_step() + if @is_first() { store_layout.header_size } else { 0 }
+}
+
+fn Plan.mark_step(self) -> Int { @codes_step() + @codes.size - @before.codes_size }
+
+fn Plan.selector_step(self) -> Int { @mark_step() + mark_size }
+
+fn Plan.version_step(self) -> Int { @selector_step() + 1 + mark_size }
+
+fn Plan.steps(self) -> Int { @version_step() + Int(@is_first()) }
+
+// Where this step writes, and what.
+fn Plan.write(self, step: Int) -> (Size, u8) {
+  require 0 <= step < @steps()
+
+  if step < @header_step() {
+    // Neither mark can be overwritten while it may be the selected one.
+    if @is_first() {
+      (store_layout.version_at, store_layout.unfinished)
+    } else {
+      (store_layout.selector_at, u8(@before.slot))
+    }
+  } else if step < @codes_step() {
+    index = step - @header_step()
+    (store_layout.header_at + index, @header[index])
+  } else if step < @mark_step() {
+    index = @before.codes_size + step - @codes_step()
+    (store_layout.codes_at + index, @codes[index])
+  } else if step < @selector_step() {
+    index = step - @mark_step()
+    (store_layout.mark_at(@after.slot) + index, @mark[index])
+  } else if step == @selector_step() {
+    (store_layout.selector_at, u8(@after.slot))
+  } else if step < @version_step() {
+    index = step - @selector_step() - 1
+    (store_layout.mark_at(@before.slot) + index, @mark[index])
+  } else {
+    (store_layout.version_at, layout.version)
+  }
+}
+
+// What's known of the store if the save stops at this step, whatever that leaves in its byte.
+fn Plan.saver_during(self, step: Int) -> Saver {
+  if @is_first() or step < @header_step() {
+    @before
+  } else if step < @selector_step() {
+    Saver { ..@before, stage: :sure }
+  } else if step == @selector_step() {
+    Saver { ..@after, stage: :unsure }
+  } else {
+    @after
+  }
+}
