@@ -7,6 +7,7 @@ pub module
 must not panic
 
 import ./codec/layout
+import ./codec/store_layout
 import ./reading
 import ./recorder
 import ./trip
@@ -22,6 +23,7 @@ pub type Recorder = recorder.Recorder
 pub type MemorySize = recorder.MemorySize
 pub type Full = recorder.Full
 pub type TooEarly = recorder.TooEarly
+pub type NoTrip = store_layout.NoTrip
 
 // At delivery.
 pub type Trip = trip.Trip

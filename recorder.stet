@@ -1,8 +1,12 @@
 // The logger's side: codes readings into a memory of fixed size.
 
+part resuming
+
 import ./codec/changes { Predictor }
-import ./codec/layout
+import ./codec/layout { Damaged }
 import ./codec/runs { Runs }
+import ./codec/saving { Saver }
+import ./codec/store_layout { NoTrip, Snapshot }
 import ./codec/stream
 import ./codec/trace
 import ./reading { Reading, Schedule }
@@ -40,6 +44,7 @@ pub type Recorder {
   previous: Reading,
   predictor: Predictor,
   runs: Runs,
+  saver: Saver,
 }
   // Every bit of the memory is accounted for, and there's always room to end the trip.
   claim @position + @runs.bits_owed() + ending_bits + @spare_bits
@@ -74,6 +79,7 @@ pub fn Recorder.new(memory_size: MemorySize, schedule: Schedule) -> Recorder {
     previous: :measured(predictor.latest),
     predictor,
     runs: Runs(),
+    saver: Saver(),
   }
 }
 
@@ -163,10 +169,7 @@ pub fn Recorder.pack(self) -> List<u8> {
   // A recorder doesn't call itself full while it has much room left.
   claim if @guaranteed_readings() == 0 { result.size >= @memory_size() - 7 }
 
-  (run_bits, run_width) = @runs.ending(@predictor.latest.lid)
-  bits = run_bits | (changes.end_of_trip.bits <<% run_width)
-  width = run_width + changes.end_of_trip.width
-
+  (bits, width) = @ending()
   var image = copy @memory[..(@position + width).ceil_div(8) + layout.trailer_size]
   proof {
     stream.same_bytes_have_same_bits(image, @memory, 0, image.size)
@@ -178,6 +181,12 @@ pub fn Recorder.pack(self) -> List<u8> {
   layout.seal(edit image, @schedule)
   proof trace.readings_are_kept(@memory, image, @accepted)
   image
+}
+
+// The bits that would end the trip now, and how many there are.
+fn Recorder.ending(self) -> (u64, Int) {
+  (run_bits, run_width) = @runs.ending(@predictor.latest.lid)
+  (run_bits | (changes.end_of_trip.bits <<% run_width), run_width + changes.end_of_trip.width)
 }
 
 inline fn Recorder.add_repeat(edit self) {

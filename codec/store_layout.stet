@@ -20,6 +20,7 @@
 import crc
 import ../reading { Schedule }
 import ./layout { Damaged }
+import ./stream
 
 pub const mark_size = 20
 pub const header_size = 24
@@ -58,6 +59,36 @@ NoTrip is Shown {
 // What one save keeps of a recorder.
 pub data Snapshot { memory_size: Size, schedule: Schedule, codes: [u8], ending: u32 }
   where codes.size + kept_free <= memory_size
+
+// Takes a memory whose codes reach `position`, and the bits that would end its trip there.
+pub fn Snapshot.of(memory: [u8], position: Int, bits: u64, schedule: Schedule) -> Snapshot {
+  require 8 * layout.header_size <= position < 8 * (memory.size - layout.trailer_size)
+
+  at = position / 8
+  Snapshot {
+    memory_size: memory.size,
+    schedule,
+    codes: memory[layout.header_size..at],
+    ending: u32(memory[at]) | u32.wrap(bits <<% (position % 8)),
+  }
+}
+
+// What `stream.load` would find at this position of the packed trip, up to the trip's end.
+pub fn Snapshot.load(self, position: Int) -> u64 {
+  require position >= 0
+
+  var window = [u8(0); 8]
+  for i in 0..8 { window[i] = @packed_byte(position / 8 + i) }
+  stream.load(window, position % 8)
+}
+
+fn Snapshot.packed_byte(self, at: Int) -> u8 {
+  require at >= 0
+
+  index = at - layout.header_size
+  if 0 <= index < @codes.size { return @codes[index] }
+  if 0 <= index - @codes.size < 4 { @ending.le_bytes()[index - @codes.size] } else { 0 }
+}
 
 pub fn Snapshot.header(self) -> [u8; header_size] {
   var header = [u8(0); header_size]

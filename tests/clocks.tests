@@ -1,24 +1,9 @@
 // Whole trips of a logger that gives each reading's moment. Those that are worked by hand start at
 // 08:00, with a reading due every minute.
 
-import ../coolbox {
-  AllowedRange, Concern, DeliveredBeforeStart, Full, Reading, Recorder, Schedule, Temperature,
-  TooEarly, Trip,
-}
+import ../coolbox { DeliveredBeforeStart, Full, Reading, Recorder, Schedule, TooEarly }
+import ./rounds { at, listed, readings_in }
 import ./samples { every_minute, measured, wild }
-
-const chilled = AllowedRange { low: 20, high: 80 }
-
-fn at(hour: Int, minute: Int, second: Int = 0) -> Moment {
-  every_minute().start + 1h * (hour - 8) + 1m * minute + 1s * second
-}
-
-fn readings_in(recorder: Recorder) -> List<Reading> { Trip.unpack(recorder.pack()).readings }
-
-fn listed(recorder: Recorder, delivered: Moment) -> List<(Concern, Moment, Moment, Temperature?)> {
-  periods = Trip.unpack(recorder.pack()).periods_outside(chilled, delivered)
-  periods.map(period => (period.concern, period.start, period.end, period.worst))
-}
 
 fn warm_after_a_sleep() -> Recorder {
   var recorder = Recorder(4096, every_minute())

@@ -1,0 +1,49 @@
+// A logger with a store, for the tests of saving and resuming.
+
+import ../coolbox { Reading, Recorder, Schedule }
+import ./rounds { at }
+import ./samples { every_minute, measured }
+
+pub data Logger { recorder: Recorder, store: List<u8> }
+
+pub fn Logger.new(memory_size: Int = 4096, schedule: Schedule = every_minute()) -> Logger {
+  Logger {
+    recorder: Recorder(memory_size, schedule),
+    store: List.filled(Recorder.store_size(memory_size), u8(255)),
+  }
+}
+
+// Returns how many bytes it wrote.
+pub fn Logger.save(edit self) -> Int {
+  var written = 0
+  @recorder.save((place, byte) => {
+    @store[place] = byte
+    written += 1
+  })
+
+  written
+}
+
+pub fn Logger.give(edit self, reading: Reading, taken: Moment) {
+  @recorder.record_at(reading, taken)
+  _ = @save()
+}
+
+pub fn Logger.resume(edit self) { @recorder = Recorder.resume(@store) }
+
+// Twenty calm minutes, half an hour without power, and a warm reading.
+pub fn warm_after_a_cut(memory_size: Int = 4096) -> Logger {
+  var logger = Logger(memory_size)
+  for minute in 0..20 { logger.give(measured(45), at(8, minute)) }
+  logger.resume()
+  logger.give(measured(93), at(8, 50))
+  logger
+}
+
+// Whether they have the same schedule, readings, memory size and promise.
+pub fn is_same_trip(a: Recorder, b: Recorder) -> Bool {
+  a.pack() == b.pack()
+    and a.count == b.count
+    and a.memory_size() == b.memory_size()
+    and a.guaranteed_readings() == b.guaranteed_readings()
+}
