@@ -23,6 +23,7 @@ pub type Recorder = recorder.Recorder
 pub type MemorySize = recorder.MemorySize
 pub type Full = recorder.Full
 pub type TooEarly = recorder.TooEarly
+pub type NeedsMoment = recorder.NeedsMoment
 pub type NoTrip = store_layout.NoTrip
 
 // At delivery.

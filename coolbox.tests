@@ -19,6 +19,7 @@ test "the longest trip that four kilobytes hold comes back, and its end is repor
 test "failures say what went wrong" {
   expect "{Full {}}" == "the trip memory is full"
   expect "{TooEarly {}}" == "the reading was taken too early for the next due time"
+  expect "{NeedsMoment {}}" == "after resuming, a reading needs its moment"
   expect "{NoTrip {}}" == "the store holds no trip"
   expect "{Damaged.unknown_version(255)}" == "the trip's format is version 255, and not 1"
   expect "{Damaged.too_many_readings(9)}"

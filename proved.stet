@@ -54,7 +54,7 @@ pub fn timed_reading_comes_back(
 
 // The promised readings are all accepted, whatever they are, and the trip still fits.
 pub fn promise_is_kept(take recorder: Recorder, readings: [Reading]) -> Bool {
-  require readings.size <= recorder.guaranteed_readings()
+  require readings.size <= recorder.guaranteed_readings(), not recorder.needs_moment
 
   claim succeeds and result
 
@@ -69,9 +69,28 @@ pub fn promise_is_kept(take recorder: Recorder, readings: [Reading]) -> Bool {
   recorder.count == count + readings.size and recorder.pack().size <= memory_size
 }
 
+// So they are after a resume, if the first has its moment. Skipped due times count as readings.
+pub fn promise_is_kept_from_a_moment(
+  take recorder: Recorder,
+  first: Reading,
+  taken: Moment,
+  skipped: Size,
+  later: [Reading],
+) -> Bool {
+  proved require recorder.schedule.belongs_to(taken, recorder.count + skipped)
+  require skipped + 1 + later.size <= recorder.guaranteed_readings()
+
+  claim succeeds and result
+
+  recorder.record_at(first, taken)
+  promise_is_kept(recorder, later)
+}
+
 // The memory never fills up before the promised time has passed: a reading that falls due within
 // that time is accepted, whatever came before it.
 pub fn promised_time_is_kept(take recorder: Recorder, readings: [Reading]) -> Bool {
+  require not recorder.needs_moment
+
   claim succeeds and result
 
   schedule = recorder.schedule

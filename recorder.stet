@@ -34,10 +34,18 @@ TooEarly is Shown {
   fn text(self) -> Text { "the reading was taken too early for the next due time" }
 }
 
+// The recorder was resumed, and can't know how long the power was off.
+pub data NeedsMoment {}
+
+NeedsMoment is Shown {
+  fn text(self) -> Text { "after resuming, a reading needs its moment" }
+}
+
 pub type Recorder {
   pub readonly schedule: Schedule,
   pub readonly count: Int,                          // How many readings it has accepted.
   pub readonly accepted: ProofOnly<List<Reading>>,  // Only claims read it, so builds leave it out.
+  pub readonly needs_moment: Bool,                  // From a resume until `record_at` succeeds.
   memory: List<u8>,
   position: Int,    // Of the next bit to write.
   spare_bits: Int,  // Those that are neither used nor set aside.
@@ -63,7 +71,7 @@ pub type Recorder {
 // Allocates the memory, so that recording doesn't have to.
 pub fn Recorder.new(memory_size: MemorySize, schedule: Schedule) -> Recorder {
   claim result.memory_size() == memory_size and result.count == 0 and result.schedule == schedule
-  claim result.accepted == []
+  claim result.accepted == [] and not result.needs_moment
 
   // The promise isn't an empty one: after 22 bytes, there's a reading for every three and a half.
   claim result.guaranteed_readings() == (8 * (memory_size - 22) + 3) / 28
@@ -73,6 +81,7 @@ pub fn Recorder.new(memory_size: MemorySize, schedule: Schedule) -> Recorder {
     schedule,
     count: 0,
     accepted: proof_only([]),
+    needs_moment: false,
     memory: List.filled(memory_size, u8(0)),
     position: 8 * layout.header_size,
     spare_bits: 8 * (memory_size - layout.header_size - layout.trailer_size) - ending_bits,
@@ -100,16 +109,22 @@ pub fn Recorder.guaranteed_time(self) -> Duration {
 //
 // Once nothing more can be guaranteed, it refuses every reading, even one that would squeeze in.
 // Accepting that after refusing another would put it at the wrong time.
-pub inline fn Recorder.record(edit self, reading: Reading) fails Full {
-  claim fails == ((old self).guaranteed_readings() == 0)
+//
+// After a resume, it fails with `NeedsMoment` until `record_at` has accepted a reading.
+pub inline fn Recorder.record(edit self, reading: Reading) fails Full | NeedsMoment {
+  spec was_full = (old self).guaranteed_readings() == 0
+
+  claim (fails Full {}) == was_full
+  claim (fails NeedsMoment {}) == (not was_full and old @needs_moment)
   claim if fails { identical(self, old self) } else { @count == old @count + 1 }
   claim if succeeds { @accepted == old @accepted + [reading] }
   claim 0 <= (old self).guaranteed_readings() - @guaranteed_readings() <= 1
   claim @memory_size() == (old self).memory_size() and @schedule == old @schedule
+  claim @needs_moment == old @needs_moment
   claim never allocates
 
-  if @spare_bits < worst_bits { fail Full {} }
-  if reading == @previous { @add_repeat() } else { @add_change(reading) }
+  if @needs_moment and @guaranteed_readings() > 0 { fail NeedsMoment {} }
+  @add(reading)
 }
 
 // Adds a reading at the due time nearest to when it was taken, by the logger's own clock, after
@@ -143,14 +158,16 @@ pub fn Recorder.record_at(edit self, reading: Reading, taken: Moment) fails Full
   // A missed reading counts toward the promise like any other.
   claim 0 <= before.guaranteed_readings() - @guaranteed_readings() <= @count - before.count
   claim @memory_size() == before.memory_size() and @schedule == before.schedule
+  claim @needs_moment == (before.needs_moment and fails)
   claim never allocates
   claim terminates
 
   if @guaranteed_readings() == 0 { fail Full {} }
   index = @schedule.index_of(taken)
   if index < @count { fail TooEarly {} }
-  for _ in @count..index { @record(:missed) }
-  @record(reading)
+  for _ in @count..index { @add(:missed) }
+  @add(reading)
+  @needs_moment = false
 }
 
 // Whether it has the readings that it had before, and then missed ones up to `end`.
@@ -187,6 +204,11 @@ pub fn Recorder.pack(self) -> List<u8> {
 fn Recorder.ending(self) -> (u64, Int) {
   (run_bits, run_width) = @runs.ending(@predictor.latest.lid)
   (run_bits | (changes.end_of_trip.bits <<% run_width), run_width + changes.end_of_trip.width)
+}
+
+inline fn Recorder.add(edit self, reading: Reading) fails Full {
+  if @spare_bits < worst_bits { fail Full {} }
+  if reading == @previous { @add_repeat() } else { @add_change(reading) }
 }
 
 inline fn Recorder.add_repeat(edit self) {

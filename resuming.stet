@@ -32,6 +32,7 @@ pub fn Recorder.resume(store: [u8]) -> Recorder fails NoTrip | Damaged {
   // Later saves add to these codes, so they have to be just the ones that a recorder writes.
   if recorder.snapshot() != snapshot { fail Damaged.bad_codes }
   recorder.saver = Saver.resume(store, snapshot)
+  recorder.needs_moment = true
   recorder
 }
 
@@ -44,11 +45,11 @@ fn Recorder.replay(edit self, snapshot: Snapshot) fails Full | Damaged {
     bits = snapshot.load(@position)
     var run_coder = copy @runs
     repeats = run_coder.decode(bits, @predictor.latest.lid)
-    for _ in 0..repeats.count { @record(@previous) }
+    for _ in 0..repeats.count { @add(@previous) }
     if not repeats.is_last { continue }
 
     (decoded, _) = @predictor.decode(bits >> repeats.width) else fail Damaged.bad_codes
     :reading(reading) = decoded else return
-    @record(reading)
+    @add(reading)
   }
 }

@@ -1,7 +1,7 @@
 // Whole trips of a logger that gives each reading's moment. Those that are worked by hand start at
 // 08:00, with a reading due every minute.
 
-import ../coolbox { DeliveredBeforeStart, Full, Reading, Recorder, Schedule, TooEarly }
+import ../coolbox { DeliveredBeforeStart, Full, NeedsMoment, Reading, Recorder, Schedule, TooEarly }
 import ./rounds { at, listed, readings_in }
 import ./samples { every_minute, measured, wild }
 
@@ -98,7 +98,7 @@ test "a delivery at the start is answered" {
     == [(:missed, at(8, 20), at(8, 50), none), (:too_warm, at(8, 50), at(8, 51), 93)]
 }
 
-type Outcome = accepted | full | too_early
+type Outcome = accepted | full | too_early | needs_moment
 
 fn offer(edit recorder: Recorder, reading: Reading, taken: Moment?) -> Outcome {
   {
@@ -111,6 +111,7 @@ fn offer(edit recorder: Recorder, reading: Reading, taken: Moment?) -> Outcome {
     return match refusal {
       Full {} => :full
       TooEarly {} => :too_early
+      NeedsMoment {} => :needs_moment
     }
   }
 

@@ -1,7 +1,7 @@
 // Saves that finish, and what resuming makes of them.
 
 import sim
-import ../coolbox { Full, NoTrip, Reading, Recorder }
+import ../coolbox { Full, NeedsMoment, NoTrip, Reading, Recorder, TooEarly }
 import ./loggers { Logger, is_same_trip, warm_after_a_cut }
 import ./rounds { at, listed, readings_in }
 import ./samples { Stretches, every_minute, measured, readings_of, wild }
@@ -16,6 +16,22 @@ test "the time without power is listed as missed" {
   for minute in 0..20 { never_cut.record_at(measured(45), at(8, minute)) }
   never_cut.record_at(measured(93), at(8, 50))
   expect recorder.pack() == never_cut.pack()
+}
+
+test "after resuming, readings need their moment until one has been accepted" {
+  var logger = Logger()
+  logger.give(measured(45), at(8, 0))
+  logger.resume()
+  expect logger.recorder.record(measured(46)) fails NeedsMoment {}
+  expect logger.recorder.record_at(measured(46), at(8, 0, 20)) fails TooEarly {}
+  _ = logger.save()
+  expect logger.recorder.record(each(measured(46), :missed)) fails NeedsMoment {}
+  expect logger.recorder.guaranteed_readings() == 1163
+
+  logger.give(measured(46), at(8, 3))
+  logger.recorder.record(measured(47))
+  expect readings_in(logger.recorder)
+    == [measured(45), :missed, :missed, measured(46), measured(47)]
 }
 
 test "the promised shocks all fit, with a resume after every save" {
