@@ -24,6 +24,37 @@ pub fn Logger.save(edit self) -> Int {
   written
 }
 
+data Cut {}
+
+// The save stops after `cut` bytes, and leaves `left` in the next. Returns true if it finished
+// before that.
+pub fn Logger.save_until(edit self, cut: Int, left: u8) -> Bool {
+  var written = 0
+  @recorder.save((place, byte) => {
+    @store[place] = if written == cut { left } else { byte }
+    if written == cut { fail Cut {} }
+    written += 1
+  }) catch Cut { return false }
+
+  true
+}
+
+// Calls `check` once for each byte of the next save, and each value that a cut could leave in it.
+pub fn Logger.cut_everywhere<E>(self, check: fn(edit Logger) fails E) {
+  for cut in 0..@next_save_size() {
+    for left in 0..256 {
+      var logger = copy self
+      expect not logger.save_until(cut, u8(left))
+      check(edit logger)
+    }
+  }
+}
+
+pub fn Logger.next_save_size(self) -> Int {
+  var logger = copy self
+  logger.save()
+}
+
 pub fn Logger.give(edit self, reading: Reading, taken: Moment) {
   @recorder.record_at(reading, taken)
   _ = @save()
