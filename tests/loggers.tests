@@ -34,7 +34,9 @@ pub fn Logger.save_until(edit self, cut: Int, left: u8) -> Bool {
     @store[place] = if written == cut { left } else { byte }
     if written == cut { fail Cut {} }
     written += 1
-  }) catch Cut { return false }
+  }) catch Cut {
+    return false
+  }
 
   true
 }
