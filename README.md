@@ -1,5 +1,5 @@
 # Cool Box Trip Memory
-A lossless coder for a specimen courier's temperature logger. It records temperature, lid state and jolts into a few kilobytes, and always knows how much recording time it can guarantee. At delivery it unpacks the trip, and lists the periods outside the allowed temperature range.
+A lossless coder for a specimen courier's temperature logger. It records temperature, lid state and jolts into a few kilobytes, and always knows how much recording time it can guarantee. It can keep the trip through a power cut. At delivery it unpacks the trip, and lists the periods outside the allowed temperature range.
 
 ## Using it
 Add this folder to your project with `stet add FOLDER lab/coolbox`.
@@ -46,13 +46,82 @@ too_warm from 2027-01-15T08:30:00.000Z to 2027-01-15T08:31:00.000Z
 |-|-|
 | `Recorder(memory_size, schedule)` | Starts a trip in a memory of 22 bytes or more. |
 | `recorder.record_at(reading, taken)` | Adds a reading at the due time nearest to `taken`, which is by the logger's own clock, and records any due times that were skipped as missed. It fails with `TooEarly` if that due time is already recorded or is before the start, and with `Full` once nothing more can be guaranteed. |
-| `recorder.record(reading)` | Adds the reading that's due next, for a logger with no clock. Call it once in every interval, with `:missed` if there was no reading. It fails only with `Full`, and can be mixed with `record_at`. |
+| `recorder.record(reading)` | Adds the reading that's due next, for a logger with no clock. Call it once in every interval, with `:missed` if there was no reading. It can be mixed with `record_at`. It fails with `Full`, or after a resume with `NeedsMoment` until `record_at` has accepted a reading. |
 | `recorder.guaranteed_readings()`, `guaranteed_time()` | Says how much more is sure to fit, whatever the readings are. Skipped due times count as readings. |
-| `recorder.pack()` | Returns a copy of the trip so far, as bytes to send or save. Recording can go on. |
+| `recorder.pack()` | Returns a copy of the trip so far, as bytes to send or keep. Recording can go on. |
+| `Recorder.store_size(memory_size)` | Says how many bytes a store needs, which is 44 more than the memory. |
+| `recorder.save(write)` | Saves the trip so far, by calling `write(at, byte)` for each byte to put in the store. It fails only if `write` does. |
+| `Recorder.resume(store)` | Takes just the store's bytes, and returns the recorder that was saved there. It fails with `NoTrip` if the store is blank, and otherwise with `Damaged`. |
 | `Trip.unpack(bytes, max_readings)` | Returns the schedule and the readings, or fails with `Damaged`. A byte can stand for 512 readings, which take 3 KB, so pass `max_readings` if the bytes could come from anyone else. Without it there's no limit. |
 | `trip.periods_outside(allowed, delivered)` | Lists the periods that were too cold, too warm, missed, or unrecorded because the readings ended before delivery. Both limits are allowed. It fails with `DeliveredBeforeStart` if `delivered` is before the trip's start, since the clocks then disagree. |
 
 demo/main.stet logs a whole round, and builds with `stet build demo/main.stet -o tmp/demo`.
+
+## Through a power cut
+A logger can save its trip to a store, such as an EEPROM, whose bytes last without power and can be written singly. Writing one byte must never disturb another, so **flash that's erased by pages isn't covered.**
+
+```stet
+import lab/coolbox { Damaged, Full, Measurement, NoTrip, Reading, Recorder, Schedule, TooEarly }
+
+const memory_size = 4096
+
+// Stands in for the driver. Its `write` mustn't return until the byte would last without power.
+data Eeprom { bytes: List<u8> }
+data WriteFailed {}
+
+fn Eeprom.write(edit self, at: Size, byte: u8) fails WriteFailed { @bytes[at] = byte }
+
+fn power_up(eeprom: Eeprom, now: Moment) -> Recorder {
+  Recorder.resume(eeprom.bytes) catch refusal {
+    match refusal {
+      NoTrip {} => Console.print("starting a trip")
+      // Someone has to be told, since the new trip says nothing of the time before it.
+      Damaged(why) => Console.print("the earlier trip is lost: {why}")
+    }
+
+    Recorder(memory_size, Schedule { start: now, interval: 1m })
+  }
+}
+
+fn log(edit recorder: Recorder, edit eeprom: Eeprom, reading: Reading, now: Moment) {
+  recorder.record_at(reading, now) catch refusal {
+    match refusal {
+      TooEarly {} => return
+      Full {} => Console.print("the memory is full")  // Save the missed readings that fitted.
+    }
+  }
+
+  recorder.save((at, byte) => eeprom.write(at, byte)) catch WriteFailed {
+    Console.print("not saved yet")  // The next save that finishes holds everything.
+  }
+}
+
+fn main() {
+  start = Moment.from_seconds(1_800_000_000)
+  var eeprom = Eeprom { bytes: List.filled(Recorder.store_size(memory_size), u8(255)) }
+  var recorder = power_up(eeprom, start)
+  for minute in 0..20 {
+    log(edit recorder, edit eeprom, :measured(Measurement { temperature: 45 }), start + 1m * minute)
+  }
+
+  // A jolt knocks the battery loose. The half hour without power is recorded as missed.
+  recorder = power_up(eeprom, start + 50m)
+  log(edit recorder, edit eeprom, :measured(Measurement { temperature: 93 }), start + 50m)
+  Console.print("{recorder.count} readings, and {recorder.guaranteed_readings()} more will fit")
+}
+```
+```text
+starting a trip
+51 readings, and 1161 more will fit
+```
+
+- The power can go at any byte of a save, and leave any value there. Resuming gives the last finished save or the interrupted one. Only a cut in a trip's first save can give the store's earlier trip, or a refusal.
+- A save writes at most 100 bytes, plus four for each reading since the last finished save. After one calm reading it's usually 41. Those are the same 41 bytes each time, so the EEPROM's endurance has to allow a write for each save.
+- A recorder keeps to one store, since it writes only what's new and never reads it back. Once a store has been resumed from, only the resumed recorder may save to it.
+- A store goes on giving its trip after delivery. To begin the next, make a new recorder and save it.
+- If the EEPROM is larger than the store, give `resume` only the first `store_size` bytes.
+
+codec/store_layout.stet describes the store, and codec/saving.stet the order of the writes.
 
 ## If a clock is wrong
 A delivery before the start is the only error of a clock that the input shows, so the others are believed.
@@ -99,4 +168,4 @@ The proofs rely on the claims of Stet's own libraries, such as its CRC-32. They 
 - How many bytes unpacking allocates is only tested. Without `max_readings`, a forged megabyte can take 3 GB, and `stet check` warns a server that leaves it out.
 - Recording never allocates, with or without a moment. The compiler checks that in this package's native build, and an importer can have its own checked with `claim never allocates`, except in JavaScript. That a new recorder allocates just `memory_size` bytes is only tested. Its own fields come on top, and `pack` needs room for a copy.
 - A memory under 22 bytes, an interval that isn't positive, or a range whose low limit is above its high one is a caller's mistake, and panics where the value is made.
-- test/install.sh adds the package to an empty project, expects no warning about a loop or a panic, and runs the example above.
+- test/install.sh adds the package to an empty project, expects no warning about a loop or a panic, and runs the two examples above.

@@ -62,6 +62,9 @@ pub type Recorder {
   // A bit stands for only so many readings, so the count can't overflow.
   claim 0 <= @count <= runs.max_block * @position + @runs.pending
 
+  // The store is never ahead of the memory.
+  claim layout.header_size + @saver.codes_size <= @position / 8
+
   // The memory has the codes of the accepted readings, and nothing after them.
   claim @accepted.size == @count
   claim trace.has_readings(@memory, @accepted) and stream.is_clear_from(@memory, @position)
@@ -207,6 +210,13 @@ fn Recorder.ending(self) -> (u64, Int) {
 }
 
 inline fn Recorder.add(edit self, reading: Reading) fails Full {
+  claim fails == ((old self).guaranteed_readings() == 0)
+  claim if fails { identical(self, old self) } else { @count == old @count + 1 }
+  claim if succeeds { @accepted == old @accepted + [reading] }
+  claim 0 <= (old self).guaranteed_readings() - @guaranteed_readings() <= 1
+  claim @memory.size == old @memory.size and @schedule == old @schedule
+  claim @needs_moment == old @needs_moment and @saver == old @saver
+
   if @spare_bits < worst_bits { fail Full {} }
   if reading == @previous { @add_repeat() } else { @add_change(reading) }
 }

@@ -25,6 +25,8 @@ pub fn Recorder.save<E>(edit self, write: fn(Size, u8) fails E) fails E {
 // Takes just the `store_size` bytes of a store, and returns the recorder that was saved there. From
 // then on, only that recorder may save to the store.
 pub fn Recorder.resume(store: [u8]) -> Recorder fails NoTrip | Damaged {
+  claim terminates
+
   snapshot = store_layout.open(store)
   var recorder = Recorder(snapshot.memory_size, snapshot.schedule)
   recorder.replay(snapshot) catch Full { fail Damaged.bad_codes }
@@ -41,15 +43,24 @@ fn Recorder.snapshot(self) -> Snapshot { Snapshot.of(@memory, @position, @ending
 // Records a snapshot's readings again. That rebuilds the statistics and the promise, so a forged
 // store has no say in them. As it keeps in step with the codes, it can read them by its own state.
 fn Recorder.replay(edit self, snapshot: Snapshot) fails Full | Damaged {
-  loop {
-    bits = snapshot.load(@position)
+  // The code that ends the trip's last run begins in the byte after the whole ones.
+  end = 8 * (layout.header_size + snapshot.codes.size + 1)
+  var position = 8 * layout.header_size
+  while position < end {
+    decreases end - position
+
+    bits = snapshot.load(position)
     var run_coder = copy @runs
     repeats = run_coder.decode(bits, @predictor.latest.lid)
     for _ in 0..repeats.count { @add(@previous) }
+    position += repeats.width
     if not repeats.is_last { continue }
 
-    (decoded, _) = @predictor.decode(bits >> repeats.width) else fail Damaged.bad_codes
+    (decoded, width) = @predictor.decode(bits >> repeats.width) else fail Damaged.bad_codes
     :reading(reading) = decoded else return
     @add(reading)
+    position += width
   }
+
+  fail Damaged.bad_codes
 }

@@ -41,6 +41,9 @@ pub fn Saver.resume(store: [u8], snapshot: Snapshot) -> Saver {
 pub fn Saver.save<E>(edit self, snapshot: Snapshot, write: fn(Size, u8) fails E) {
   require @codes_size <= snapshot.codes.size
 
+  claim old @codes_size <= @codes_size <= snapshot.codes.size
+  claim if succeeds { @codes_size == snapshot.codes.size }
+
   plan = Plan(self, snapshot)
   for step in 0..plan.steps() {
     // This comes first, so that it's right however the write ends.

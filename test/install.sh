@@ -1,5 +1,5 @@
 #!/bin/sh
-# Adds the package to empty projects, as a user would, and runs README.md's example in one.
+# Adds the package to empty projects, as a user would, and runs README.md's examples in one.
 set -eu
 
 package=$PWD
@@ -13,11 +13,20 @@ stet add "$package" lab/coolbox >added.txt 2>&1 || { cat added.txt; exit 1; }
 # `stet add` uses only the simplest claims, so it can doubt what `stet prove` has proved.
 if grep -e 'may not terminate' -e 'could panic' added.txt; then exit 1; fi
 
-block() { sed -n "/^\`\`\`$1\$/,/^\`\`\`\$/p" "$package/README.md" | sed '1d;$d'; }
-block stet >src/main.stet
-block text >expected.txt
-stet build src/main.stet --dev -o example
-./example | diff expected.txt -
+# Prints README.md's block in the language $1 that has the number $2.
+block() {
+  awk -v fence="\`\`\`$1" -v number="$2" '
+    $0 == "```" { inside = 0 }
+    inside { print }
+    $0 == fence { inside = ++seen == number }' "$package/README.md"
+}
+
+for number in 1 2; do
+  block stet $number >src/main.stet
+  block text $number >expected.txt
+  stet build src/main.stet --dev -o example
+  ./example | diff expected.txt -
+done
 
 # A server is told to limit what it unpacks.
 stet new "$project/server" server empty >/dev/null
