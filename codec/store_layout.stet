@@ -17,6 +17,8 @@
 //
 // saving.stet says in what order they're written.
 
+part store_proofs
+
 import crc
 import ../reading { Schedule }
 import ./layout { Damaged }
@@ -91,6 +93,8 @@ fn Snapshot.packed_byte(self, at: Int) -> u8 {
 }
 
 pub fn Snapshot.header(self) -> [u8; header_size] {
+  claim result.load_le64(0) == u64(@memory_size) and layout.load_schedule(result, 8) == @schedule
+
   var header = [u8(0); header_size]
   header.store_le64(0, u64(@memory_size))
   layout.store_schedule(edit header, 8, @schedule)
@@ -98,6 +102,9 @@ pub fn Snapshot.header(self) -> [u8; header_size] {
 }
 
 pub fn Snapshot.mark(self, body_checksum: u32) -> [u8; mark_size] {
+  claim result.load_le64(0) == u64(@codes.size) and result.load_le32(8) == @ending
+  claim result.load_le32(12) == body_checksum and layout.has_right_checksum(result)
+
   var mark = [u8(0); mark_size]
   mark.store_le64(0, u64(@codes.size))
   mark.store_le32(8, @ending)
@@ -109,6 +116,10 @@ pub fn Snapshot.mark(self, body_checksum: u32) -> [u8; mark_size] {
 // Checks everything but the codes, and returns what the selected mark stands for. The other mark is
 // never a fallback, since it may be from an older save.
 pub fn open(store: [u8]) -> Snapshot fails NoTrip | Damaged {
+  claim (fails NoTrip {})
+    == (store.size > 0
+      and ((every byte in store { byte == 0 }) or (every byte in store { byte == 255 })))
+
   if is_blank(store) { fail NoTrip {} }
   if store.size < codes_at { fail Damaged.too_short }
   if store[version_at] == unfinished { fail Damaged.wrong_checksum }
@@ -136,4 +147,30 @@ pub fn open(store: [u8]) -> Snapshot fails NoTrip | Damaged {
 // A store with no bytes at all has been cut short.
 fn is_blank(store: [u8]) -> Bool {
   store.size > 0 and (store.all(byte => byte == 0) or store.all(byte => byte == 255))
+}
+
+pub spec fn Snapshot.body_checksum(self) -> u32 { crc.crc32_of(crc.crc32_of(0, @header()), @codes) }
+
+// Whether the store has the snapshot's header, and the first `size` bytes of its codes.
+pub spec fn has_body(store: [u8], snapshot: Snapshot, size: Int) -> Bool {
+  store.size == size_for(snapshot.memory_size)
+    and 0 <= size <= snapshot.codes.size
+    and appears_at(store, snapshot.header(), header_at)
+    and every i in 0..size { store[codes_at + i] == snapshot.codes[i] }
+}
+
+// Whether the store would give the snapshot if this slot were selected.
+pub spec fn has_in_slot(store: [u8], slot: Slot, snapshot: Snapshot) -> Bool {
+  has_body(store, snapshot, snapshot.codes.size)
+    and store[version_at] == layout.version
+    and appears_at(store, snapshot.mark(snapshot.body_checksum()), mark_at(slot))
+}
+
+pub spec fn holds(store: [u8], snapshot: Snapshot) -> Bool {
+  store.size > selector_at and has_in_slot(store, selected_slot(store), snapshot)
+}
+
+// As a finished save leaves it.
+pub spec fn holds_twice(store: [u8], snapshot: Snapshot) -> Bool {
+  has_in_slot(store, 0, snapshot) and has_in_slot(store, 1, snapshot)
 }
