@@ -8,6 +8,8 @@
 // A trip's first save can't know what the store holds, so it clears the version before all that,
 // and sets it afterward.
 
+part saving_proofs
+
 import crc
 import ./layout
 import ./store_layout { Slot, Snapshot, mark_size }
@@ -20,6 +22,7 @@ type Stage =
 // What a recorder knows of its store. The newest whole mark is in `slot`, and covers `codes_size`
 // bytes of codes, with which the body's CRC-32 is `checksum`.
 pub type Saver { stage: Stage, slot: Slot, pub readonly codes_size: Size, checksum: u32 }
+  where stage != :unsaved or codes_size == 0
 
 pub fn Saver.new() -> Saver {
   Saver { stage: :unsaved, slot: 0, codes_size: 0, checksum: 0 }
@@ -31,7 +34,7 @@ pub fn Saver.resume(store: [u8], snapshot: Snapshot) -> Saver {
 
   Saver {
     stage: :sure,
-    slot: store_layout.selected_slot(store),
+    slot: store_layout.slot_of(store[store_layout.selector_at]),
     codes_size: snapshot.codes.size,
     checksum: crc.crc32(crc.crc32(0, snapshot.header()), snapshot.codes),
   }
@@ -56,15 +59,16 @@ pub fn Saver.save<E>(edit self, snapshot: Snapshot, write: fn(Size, u8) fails E)
 }
 
 // The writes of one save, each of which is a step.
-type Plan {
+pub type Plan {
   before: Saver,
-  after: Saver,
+  pub readonly after: Saver,
   header: [u8; store_layout.header_size],
   codes: [u8],
   mark: [u8; mark_size],
-}
+} where before.codes_size <= codes.size
+  claim @after.codes_size == @codes.size and @after.slot == 1 - @before.slot
 
-fn Plan.new(before: Saver, snapshot: Snapshot) -> Plan {
+pub fn Plan.new(before: Saver, snapshot: Snapshot) -> Plan {
   require before.codes_size <= snapshot.codes.size
 
   header = snapshot.header()
@@ -90,14 +94,14 @@ fn Plan.codes_step(self) -> Int {
 
 fn Plan.mark_step(self) -> Int { @codes_step() + @codes.size - @before.codes_size }
 
-fn Plan.selector_step(self) -> Int { @mark_step() + mark_size }
+pub fn Plan.selector_step(self) -> Int { @mark_step() + mark_size }
 
 fn Plan.version_step(self) -> Int { @selector_step() + 1 + mark_size }
 
-fn Plan.steps(self) -> Int { @version_step() + Int(@is_first()) }
+pub fn Plan.steps(self) -> Int { @version_step() + Int(@is_first()) }
 
 // Where this step writes, and what.
-fn Plan.write(self, step: Int) -> (Size, u8) {
+pub fn Plan.write(self, step: Int) -> (Size, u8) {
   require 0 <= step < @steps()
 
   if step < @header_step() {
@@ -127,7 +131,7 @@ fn Plan.write(self, step: Int) -> (Size, u8) {
 }
 
 // What's known of the store if the save stops at this step, whatever that leaves in its byte.
-fn Plan.saver_during(self, step: Int) -> Saver {
+pub fn Plan.saver_during(self, step: Int) -> Saver {
   if @is_first() or step < @header_step() {
     @before
   } else if step < @selector_step() {

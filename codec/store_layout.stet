@@ -43,11 +43,7 @@ pub type Slot = Int where 0 <= it <= 1
 
 pub fn mark_at(slot: Slot) -> Int { 2 + slot * mark_size }
 
-pub fn selected_slot(store: [u8]) -> Slot {
-  require store.size > selector_at
-
-  Int(store[selector_at] % 2)
-}
+pub fn slot_of(selector: u8) -> Slot { Int(selector % 2) }
 
 pub fn size_for(memory_size: Size) -> Int { codes_at + memory_size - kept_free }
 
@@ -129,7 +125,7 @@ pub fn open(store: [u8]) -> Snapshot fails NoTrip | Damaged {
   if store.load_le64(header_at) != u64(memory_size) { fail Damaged.wrong_checksum }
 
   // The mark is checked by itself first, since it says what the body's checksum covers.
-  at = mark_at(selected_slot(store))
+  at = mark_at(slot_of(store[selector_at]))
   mark = store[at..at + mark_size]
   if mark.load_le32(16) != crc.crc32(0, mark[..16]) { fail Damaged.wrong_checksum }
   if mark.load_le64(0) > u64(store.size - codes_at) { fail Damaged.bad_codes }
@@ -151,23 +147,24 @@ fn is_blank(store: [u8]) -> Bool {
 
 pub spec fn Snapshot.body_checksum(self) -> u32 { crc.crc32_of(crc.crc32_of(0, @header()), @codes) }
 
-// Whether the store has the snapshot's header, and the first `size` bytes of its codes.
-pub spec fn has_body(store: [u8], snapshot: Snapshot, size: Int) -> Bool {
-  store.size == size_for(snapshot.memory_size)
-    and 0 <= size <= snapshot.codes.size
-    and appears_at(store, snapshot.header(), header_at)
-    and every i in 0..size { store[codes_at + i] == snapshot.codes[i] }
+// Whether it's of the same trip as `earlier`, and has all of its codes.
+pub spec fn Snapshot.follows(self, earlier: Snapshot) -> Bool {
+  @memory_size == earlier.memory_size
+    and @schedule == earlier.schedule
+    and earlier.codes.is_prefix_of(@codes)
 }
 
 // Whether the store would give the snapshot if this slot were selected.
 pub spec fn has_in_slot(store: [u8], slot: Slot, snapshot: Snapshot) -> Bool {
-  has_body(store, snapshot, snapshot.codes.size)
+  store.size == size_for(snapshot.memory_size)
     and store[version_at] == layout.version
+    and appears_at(store, snapshot.header(), header_at)
+    and appears_at(store, snapshot.codes, codes_at)
     and appears_at(store, snapshot.mark(snapshot.body_checksum()), mark_at(slot))
 }
 
 pub spec fn holds(store: [u8], snapshot: Snapshot) -> Bool {
-  store.size > selector_at and has_in_slot(store, selected_slot(store), snapshot)
+  store.size > selector_at and has_in_slot(store, slot_of(store[selector_at]), snapshot)
 }
 
 // As a finished save leaves it.

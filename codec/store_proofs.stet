@@ -7,7 +7,7 @@ pub proof fn opens_what_it_holds(store: [u8], snapshot: Snapshot) {
 
   claim open(store) == snapshot
 
-  at = mark_at(selected_slot(store))
+  at = mark_at(slot_of(store[selector_at]))
   end = codes_at + snapshot.codes.size
   prove store[at..at + mark_size] == snapshot.mark(snapshot.body_checksum())[..]
   prove store[header_at..codes_at] == snapshot.header()[..]
@@ -21,7 +21,7 @@ pub proof fn holds_what_it_opens(store: [u8], snapshot: Snapshot) {
 
   claim holds(store, snapshot)
 
-  at = mark_at(selected_slot(store))
+  at = mark_at(slot_of(store[selector_at]))
   end = codes_at + snapshot.codes.size
   prove store[header_at..codes_at] == snapshot.header()[..]
   prove store[codes_at..end] == snapshot.codes
@@ -50,7 +50,7 @@ pub proof fn change_is_seen(store: [u8], snapshot: Snapshot, at: Int, byte: u8) 
 
   claim holds(changed, snapshot) or open(changed) fails Damaged(_)
 
-  mark = mark_at(selected_slot(store))
+  mark = mark_at(slot_of(store[selector_at]))
   end = codes_at + snapshot.codes.size
   prove store[mark..mark + mark_size] == snapshot.mark(snapshot.body_checksum())[..]
   prove store[header_at..codes_at] == snapshot.header()[..]
