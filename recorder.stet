@@ -1,6 +1,6 @@
 // The logger's side: codes readings into a memory of fixed size.
 
-part resuming
+part resuming, resuming_proofs
 
 import ./codec/changes { Predictor }
 import ./codec/layout { Damaged }
@@ -70,6 +70,9 @@ pub type Recorder {
   claim trace.has_readings(@memory, @accepted) and stream.is_clear_from(@memory, @position)
   claim trace.state_after(@accepted)
     == trace.State { position: @position, previous: @previous, predictor: @predictor, runs: @runs }
+
+  // So a recorder of the same size would accept them again, and have the same memory.
+  claim had_room(@accepted, @memory.size) and @memory[0] == 0
 
 // Allocates the memory, so that recording doesn't have to.
 pub fn Recorder.new(memory_size: MemorySize, schedule: Schedule) -> Recorder {
@@ -212,7 +215,10 @@ fn Recorder.ending(self) -> (u64, Int) {
 inline fn Recorder.add(edit self, reading: Reading) fails Full {
   claim fails == ((old self).guaranteed_readings() == 0)
   claim if fails { identical(self, old self) } else { @count == old @count + 1 }
-  claim if succeeds { @accepted == old @accepted + [reading] }
+  claim if succeeds {
+    @accepted == old @accepted + [reading] and @previous == reading
+  }
+
   claim 0 <= (old self).guaranteed_readings() - @guaranteed_readings() <= 1
   claim @memory.size == old @memory.size and @schedule == old @schedule
   claim @needs_moment == old @needs_moment and @saver == old @saver

@@ -19,6 +19,7 @@
 
 part store_proofs
 
+import arrays
 import crc
 import ../reading { Schedule }
 import ./layout { Damaged }
@@ -75,12 +76,11 @@ pub fn Snapshot.of(memory: [u8], position: Int, bits: u64, schedule: Schedule) -
 pub fn Snapshot.load(self, position: Int) -> u64 {
   require position >= 0
 
-  var window = [u8(0); 8]
-  for i in 0..8 { window[i] = @packed_byte(position / 8 + i) }
+  window: [u8; 8] = arrays.filled_by(i => @packed_byte(position / 8 + i))
   stream.load(window, position % 8)
 }
 
-fn Snapshot.packed_byte(self, at: Int) -> u8 {
+pub fn Snapshot.packed_byte(self, at: Int) -> u8 {
   require at >= 0
 
   index = at - layout.header_size

@@ -120,3 +120,22 @@ pub proof fn run_and_code_split(word: u64, state: State, code: changes.Code) {
 
   words.joined(word, run.0, run.1, code.bits, code.width)
 }
+
+// Two memories have the same bits as far as they have the same readings.
+pub proof fn readings_fix_the_bits(long: [u8], all: [Reading], short: [u8], first: [Reading]) {
+  require has_readings(long, all), has_readings(short, first), first.is_prefix_of(all)
+  decreases all.size
+
+  claim stream.same_bits(long, short, 8 * layout.header_size, state_after(first).position)
+
+  if all.size > first.size {
+    readings_fix_the_bits(long, all[..all.size - 1], short, first)
+  } else if all.size > 0 {
+    earlier = all[..all.size - 1]
+    prove first == all
+    readings_fix_the_bits(long, earlier, short, earlier)
+    state = state_after(earlier)
+    (bits, width) = state.code_for(all[all.size - 1])
+    stream.same_code_has_same_bits(long, short, state.position, bits, width)
+  }
+}
