@@ -1,7 +1,12 @@
 // Laws about several calls. This file is only here for its proofs, and users can't import it.
 
+part proved_stores
+
 import ./codec/layout
-import ./coolbox { AllowedRange, MemorySize, Reading, Recorder, Schedule, Trip }
+import ./codec/saving
+import ./codec/store_layout
+import ./coolbox { AllowedRange, Damaged, MemorySize, NoTrip, Reading, Recorder, Schedule, Trip }
+import ./recorder as recording
 
 // Whatever is offered to a recorder, its trip unpacks to the schedule and just the readings that it
 // accepted, in order. That's so after any number of readings, and after the memory has filled up.

@@ -5,7 +5,7 @@ part resuming, resuming_proofs
 import ./codec/changes { Predictor }
 import ./codec/layout { Damaged }
 import ./codec/runs { Runs }
-import ./codec/saving { Saver }
+import ./codec/saving { Plan, Saver }
 import ./codec/store_layout { NoTrip, Snapshot }
 import ./codec/stream
 import ./codec/trace
@@ -52,7 +52,7 @@ pub type Recorder {
   previous: Reading,
   predictor: Predictor,
   runs: Runs,
-  saver: Saver,
+  internal readonly saver: Saver,
 }
   // Every bit of the memory is accounted for, and there's always room to end the trip.
   claim @position + @runs.bits_owed() + ending_bits + @spare_bits
@@ -77,7 +77,7 @@ pub type Recorder {
 // Allocates the memory, so that recording doesn't have to.
 pub fn Recorder.new(memory_size: MemorySize, schedule: Schedule) -> Recorder {
   claim result.memory_size() == memory_size and result.count == 0 and result.schedule == schedule
-  claim result.accepted == [] and not result.needs_moment
+  claim result.accepted == [] and not result.needs_moment and result.saver.is_unsaved()
 
   // The promise isn't an empty one: after 22 bytes, there's a reading for every three and a half.
   claim result.guaranteed_readings() == (8 * (memory_size - 22) + 3) / 28

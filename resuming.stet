@@ -10,16 +10,22 @@ pub fn Recorder.store_size(memory_size: MemorySize) -> Int {
 }
 
 // Saves the trip so far, by calling `write(at, byte)` for each byte that has to go in the store.
-// That mustn't return until the byte would last through a power cut.
+// That mustn't return until the byte would last through a power cut. The save itself never
+// allocates.
 //
 // If `write` fails, so does the save. Recording can go on, and the next save that finishes holds
 // everything. Only what's new is written, so a recorder has to keep to one store.
 pub fn Recorder.save<E>(edit self, write: fn(Size, u8) fails E) fails E {
-  claim never allocates
+  claim identical(self, Recorder { ..old self, saver: @saver })
 
-  // The result of `@snapshot()` would borrow the saver too.
-  snapshot = Snapshot.of(@memory, @position, @ending().0, @schedule)
-  @saver.save(snapshot, write)
+  // The plan borrows all of the recorder, so the saver is changed in a copy.
+  var saver = @saver
+  @plan().run(edit saver, write) catch failure {
+    @saver = saver
+    fail failure
+  }
+
+  @saver = saver
 }
 
 // Takes just the `store_size` bytes of a store, and returns the recorder that was saved there. From
@@ -66,7 +72,17 @@ pub fn Recorder.resume(store: [u8]) -> Recorder fails NoTrip | Damaged {
   recorder
 }
 
-fn Recorder.snapshot(self) -> Snapshot { Snapshot.of(@memory, @position, @ending().0, @schedule) }
+internal fn Recorder.plan(self) -> Plan { Plan(@saver, @snapshot()) }
+
+internal fn Recorder.snapshot(self) -> Snapshot {
+  at = @position / 8
+  Snapshot {
+    memory_size: @memory.size,
+    schedule: @schedule,
+    codes: @memory[layout.header_size..at],
+    ending: u32(@memory[at]) | u32.wrap(@ending().0 <<% (@position % 8)),
+  }
+}
 
 // Records a snapshot's readings again. That rebuilds the statistics and the promise, so a forged
 // store has no say in them. As it keeps in step with the codes, it can read them by its own state.

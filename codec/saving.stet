@@ -40,24 +40,6 @@ pub fn Saver.resume(store: [u8], snapshot: Snapshot) -> Saver {
   }
 }
 
-// The snapshot's codes have to begin with those that were saved before.
-pub fn Saver.save<E>(edit self, snapshot: Snapshot, write: fn(Size, u8) fails E) {
-  require @codes_size <= snapshot.codes.size
-
-  claim old @codes_size <= @codes_size <= snapshot.codes.size
-  claim if succeeds { @codes_size == snapshot.codes.size }
-
-  plan = Plan(self, snapshot)
-  for step in 0..plan.steps() {
-    // This comes first, so that it's right however the write ends.
-    self = plan.saver_during(step)
-    (at, byte) = plan.write(step)
-    write(at, byte)
-  }
-
-  self = plan.after
-}
-
 // The writes of one save, each of which is a step.
 pub type Plan {
   before: Saver,
@@ -68,6 +50,7 @@ pub type Plan {
 } where before.codes_size <= codes.size
   claim @after.codes_size == @codes.size and @after.slot == 1 - @before.slot
 
+// The snapshot's codes have to begin with those that were saved before.
 pub fn Plan.new(before: Saver, snapshot: Snapshot) -> Plan {
   require before.codes_size <= snapshot.codes.size
 
@@ -81,6 +64,20 @@ pub fn Plan.new(before: Saver, snapshot: Snapshot) -> Plan {
     codes: snapshot.codes,
     mark: snapshot.mark(checksum),
   }
+}
+
+// Makes the writes in order, and leaves in `saver` what's then known of the store, even if one
+// fails.
+pub fn Plan.run<E>(self, edit saver: Saver, write: fn(Size, u8) fails E) {
+  claim @before.codes_size <= saver.codes_size <= @codes.size
+
+  for step in 0..@steps() {
+    saver = @saver_during(step)
+    (at, byte) = @write(step)
+    write(at, byte)
+  }
+
+  saver = @after
 }
 
 fn Plan.is_first(self) -> Bool { @before.stage == :unsaved }

@@ -29,7 +29,7 @@ fn save_number(
   left: u8 = 0,
 ) -> List<Int> {
   var places = List<Int>()
-  saver.save(snapshot_number(number), (at, byte) => {
+  Plan(saver, snapshot_number(number)).run(edit saver, (at, byte) => {
     if cut == places.size {
       store[at] = left
       fail Cut {}

@@ -59,19 +59,6 @@ NoTrip is Shown {
 pub data Snapshot { memory_size: Size, schedule: Schedule, codes: [u8], ending: u32 }
   where codes.size + kept_free <= memory_size
 
-// Takes a memory whose codes reach `position`, and the bits that would end its trip there.
-pub fn Snapshot.of(memory: [u8], position: Int, bits: u64, schedule: Schedule) -> Snapshot {
-  require 8 * layout.header_size <= position < 8 * (memory.size - layout.trailer_size)
-
-  at = position / 8
-  Snapshot {
-    memory_size: memory.size,
-    schedule,
-    codes: memory[layout.header_size..at],
-    ending: u32(memory[at]) | u32.wrap(bits <<% (position % 8)),
-  }
-}
-
 // What `stream.load` would find at this position of the packed trip, up to the trip's end.
 pub fn Snapshot.load(self, position: Int) -> u64 {
   require position >= 0

@@ -1,0 +1,164 @@
+// Laws about a logger whose power can go, and whose writes can fail, at any byte and any number of
+// times.
+
+part of proved
+
+// Its methods are all that can happen to it, so their claims hold after any history.
+//
+// `saves` has the recorder as it was at the last finished save or resume, and then at each save
+// that was interrupted since. It's empty until there has been one.
+pub type Logger {
+  recorder: Recorder,
+  store: List<u8>,
+  saves: List<Recorder>,
+  older: Recorder,  // The store holds one of these two.
+  newer: Recorder,
+}
+  claim @store.size == Recorder.store_size(@recorder.memory_size())
+  claim if @saves.is_empty() {
+    @recorder.saver.is_unsaved()
+  } else {
+    @recorder.is_saved_in(@store, @older, @newer)
+      and @newer.follows(@older)
+      and @older.follows(@saves[0])
+      and (any save in @saves { save.has_trip_of(@older) })
+      and (any save in @saves { save.has_trip_of(@newer) })
+  }
+
+// A new trip, over whatever the store held.
+pub fn Logger.new(memory_size: MemorySize, schedule: Schedule, take store: List<u8>) -> Logger {
+  require store.size == Recorder.store_size(memory_size)
+
+  recorder = Recorder(memory_size, schedule)
+  Logger { older: copy recorder, newer: copy recorder, recorder, store, saves: [] }
+}
+
+pub fn Logger.offer(edit self, reading: Reading, taken: Moment?) {
+  claim @recorder.follows(old @recorder) and identical(@saves, old @saves)
+
+  if taken is some(moment) {
+    @recorder.record_at(reading, moment) catch _ {}
+  } else {
+    @recorder.record(reading) catch _ {}
+  }
+}
+
+// A save that's interrupted after `cut` bytes, if it has more, and then leaves `left` in the next.
+// Returns whether it finished.
+pub fn Logger.save(edit self, cut: Size, left: u8) -> Bool {
+  claim @recorder.has_trip_of(old @recorder)
+
+  claim if not result and not (old @saves).is_empty() {
+    identical(@saves, old @saves + [old @recorder])
+  }
+
+  // A save that finishes holds everything, and no other trip.
+  claim if result { @saves.size == 1 and @saves[0].has_trip_of(@recorder) }
+  claim if result { store_layout.holds_twice(@store, @recorder.snapshot()) }
+
+  spec store = @store
+  before = copy @recorder
+  proof if not @saves.is_empty() { recording.later_snapshot_follows(before, @newer) }
+  is_finished = save_until(edit @recorder, edit @store, cut, left)
+  if is_finished {
+    proof saving.finished_save_is_held(
+      before.saver,
+      store,
+      @store,
+      @older.snapshot(),
+      @newer.snapshot(),
+      before.snapshot(),
+    )
+    @older = copy before
+    @newer = copy before
+    @saves = [before]
+    prove @saves[0].has_trip_of(@newer)
+  } else if not @saves.is_empty() {
+    proof saving.cut_is_safe(
+      before.saver,
+      store,
+      @store,
+      cut,
+      @older.snapshot(),
+      @newer.snapshot(),
+      before.snapshot(),
+    )
+    if cut >= before.plan().selector_step() {
+      @older = @newer
+      @newer = copy before
+    }
+
+    @saves.push(copy before)
+    prove @saves[@saves.size - 1].has_trip_of(before)
+  }
+
+  is_finished
+}
+
+// The power goes, and comes back.
+pub fn Logger.resume(edit self) fails NoTrip | Damaged {
+  spec saves = old @saves
+
+  // It's never a refusal or a mixture, and the promise is the one that was saved.
+  claim if not saves.is_empty() {
+    succeeds and any save in saves { @recorder.has_trip_of(save) }
+  }
+
+  // No reading of the last finished save is lost, and none comes back that wasn't recorded.
+  claim if not saves.is_empty() {
+    saves[0].accepted.is_prefix_of(@recorder.accepted)
+      and @recorder.accepted.is_prefix_of(old @recorder.accepted)
+  }
+
+  // Later cuts can't lose what it gave.
+  claim if succeeds { @saves.size == 1 and @saves[0].has_trip_of(@recorder) }
+
+  prove @saves.is_empty() or @older.is_held_by(@store) or @newer.is_held_by(@store)
+  @recorder = Recorder.resume(@store)
+  @older = copy @recorder
+  @newer = copy @recorder
+  @saves = [copy @recorder]
+  prove @saves[0].has_trip_of(@recorder)
+}
+
+data Cut {}
+
+// Runs the real `save` on a store that stops working after `cut` bytes.
+fn save_until(edit recorder: Recorder, edit store: List<u8>, cut: Size, left: u8) -> Bool {
+  require store.size == Recorder.store_size(recorder.memory_size())
+
+  spec plan = (old recorder).plan()
+
+  claim result == (cut >= plan.steps())
+  claim if result {
+    plan.has_written(old store, store, plan.steps()) and recorder.saver == plan.after
+  } else {
+    plan.is_cut_at(old store, store, cut) and recorder.saver == plan.saver_during(cut)
+  }
+
+  claim recorder.has_trip_of(old recorder) and recorder.snapshot() == (old recorder).snapshot()
+
+  // This isn't on `save`, where it would forbid a caller's own `write` to allocate.
+  claim never allocates
+
+  var written = 0
+  recorder.save((at, byte) => {
+    invariant 0 <= written <= cut and plan.has_written(old store, store, written)
+
+    proof saving.step_is_written(plan, old store, store, written)
+
+    // The claim about the result shows that this never happens.
+    if at >= store.size { fail Cut {} }
+    if written == cut {
+      store[at] = left
+      fail Cut {}
+    }
+
+    store[at] = byte
+    written += 1
+  }) catch Cut {
+    return false
+  }
+
+  true
+}
