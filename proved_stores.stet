@@ -52,6 +52,11 @@ pub fn Logger.save(edit self, cut: Size, left: u8) -> Bool {
     identical(@saves, old @saves + [old @recorder])
   }
 
+  // It writes at most 100 bytes, and four for each reading since the last finished save.
+  spec saved = if (old @saves).is_empty() { 0 } else { old @saves[0].count }
+
+  claim if cut >= 100 + 4 * (@recorder.count - saved) { result }
+
   // A save that finishes holds everything, and no other trip.
   claim if result { @saves.size == 1 and @saves[0].has_trip_of(@recorder) }
   claim if result { store_layout.holds_twice(@store, @recorder.snapshot()) }
@@ -59,6 +64,7 @@ pub fn Logger.save(edit self, cut: Size, left: u8) -> Bool {
   spec store = @store
   before = copy @recorder
   proof if not @saves.is_empty() { recording.later_snapshot_follows(before, @newer) }
+  proof recording.codes_grow_slowly(before, @newer)
   is_finished = save_until(edit @recorder, edit @store, cut, left)
   if is_finished {
     proof saving.finished_save_is_held(
@@ -119,6 +125,75 @@ pub fn Logger.resume(edit self) fails NoTrip | Damaged {
   @newer = copy @recorder
   @saves = [copy @recorder]
   prove @saves[0].has_trip_of(@recorder)
+}
+
+// A cut in a trip's first save gives the new trip, the store's earlier trip whole, or a refusal.
+pub fn first_cut_gives_no_mixture(
+  take recorder: Recorder,
+  take store: List<u8>,
+  cut: Size,
+  left: u8,
+) -> ProofOnly<Bool> {
+  proved require recorder.saver.is_unsaved()
+  require store.size == Recorder.store_size(recorder.memory_size())
+
+  claim result
+
+  spec before = recorder
+  spec held = store
+  earlier = Recorder.resume(store) catch _ { return proof_only(true) }
+  if save_until(edit recorder, edit store, cut, left) { return proof_only(true) }
+  proof saving.first_cut_is_safe(
+    before.saver,
+    held,
+    store,
+    cut,
+    earlier.snapshot(),
+    before.snapshot(),
+  )
+  prove store[0] != 1 or earlier.is_held_by(store) or recorder.is_held_by(store)
+  resumed = Recorder.resume(store) catch _ { return proof_only(true) }
+  proof_only(resumed.has_trip_of(recorder) or resumed.has_trip_of(earlier))
+}
+
+// After a finished save, one changed byte gives exactly that save's trip, or is refused as damage.
+pub fn changed_store_gives_no_other_trip(
+  take logger: Logger,
+  at: Size,
+  byte: u8,
+) -> ProofOnly<Bool> {
+  require at < logger.store.size
+
+  claim succeeds and result
+
+  if not logger.save(1 << 56, 0) { return proof_only(false) }
+  var store = copy logger.store
+  proof store_layout.change_is_seen(store, logger.recorder.snapshot(), at, byte)
+  store[at] = byte
+  prove logger.recorder.is_held_by(store) or store_layout.open(store) fails Damaged(_)
+  resumed = Recorder.resume(store) catch Damaged { return proof_only(true) }
+  proof_only(resumed.has_trip_of(logger.recorder))
+}
+
+// If a store can be resumed from, it's refused as damaged once it's cut short or extended.
+pub fn cut_or_extended_store_is_refused(store: [u8], other: [u8]) -> Bool {
+  require other.size != store.size, store.starts_with(other) or other.starts_with(store)
+
+  claim succeeds and result
+
+  saved = Recorder.resume(store) catch _ { return true }
+  proof store_layout.wrong_size_is_seen(store, saved.snapshot(), other)
+  _ = Recorder.resume(other) catch Damaged { return true }
+  false
+}
+
+// A recorder that has another's trip, as a resumed one does, packs to the same bytes.
+pub proof fn same_trip_packs_the_same(resumed: Recorder, saved: Recorder) {
+  require resumed.has_trip_of(saved)
+
+  claim resumed.pack() == saved.pack()
+
+  recording.same_trip_has_same_bytes(resumed, saved)
 }
 
 data Cut {}

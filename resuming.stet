@@ -41,7 +41,9 @@ pub fn Recorder.resume(store: [u8]) -> Recorder fails NoTrip | Damaged {
   }
 
   claim if store_layout.open(store) fails Damaged(_) { fails Damaged(_) }
-  claim (fails NoTrip {}) == store_layout.open(store) fails NoTrip {}
+  claim (fails NoTrip {})
+    == (store.size > 0
+      and ((every byte in store { byte == 0 }) or (every byte in store { byte == 255 })))
   claim terminates
 
   prove every saved: Recorder {

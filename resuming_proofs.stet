@@ -163,3 +163,33 @@ internal proof fn same_trip_has_same_bytes(a: Recorder, b: Recorder) {
 
   prove a.memory == b.memory
 }
+
+// A reading takes three and a half bytes at most, apart from what was set aside for ending runs.
+internal proof fn codes_grow_slowly(later: Recorder, earlier: Recorder) {
+  spec size = later.snapshot().codes.size
+
+  claim size <= 4 * later.count
+  claim if later.follows(earlier) {
+    size - earlier.snapshot().codes.size <= 7 + 4 * (later.count - earlier.count)
+  }
+
+  each_reading_costs_little(later.accepted, 0)
+  if later.follows(earlier) {
+    prove later.accepted[..earlier.count] == earlier.accepted
+    each_reading_costs_little(later.accepted, earlier.count)
+  }
+}
+
+proof fn each_reading_costs_little(readings: [Reading], done: Int) {
+  require 0 <= done <= readings.size
+
+  spec before = trace.state_after(readings[..done])
+  spec after = trace.state_after(readings)
+
+  claim after.position + after.runs.bits_owed()
+    <= before.position + before.runs.bits_owed() + worst_bits * (readings.size - done)
+
+  if done < readings.size {
+    each_reading_costs_little(readings[..readings.size - 1], done)
+  }
+}
