@@ -78,7 +78,6 @@ pub fn Logger.save(edit self, cut: Size, left: u8) -> Bool {
     @older = copy before
     @newer = copy before
     @saves = [before]
-    prove @saves[0].has_trip_of(@newer)
   } else if not @saves.is_empty() {
     proof saving.cut_is_safe(
       before.saver,
@@ -95,7 +94,6 @@ pub fn Logger.save(edit self, cut: Size, left: u8) -> Bool {
     }
 
     @saves.push(copy before)
-    prove @saves[@saves.size - 1].has_trip_of(before)
   }
 
   is_finished
@@ -124,7 +122,6 @@ pub fn Logger.resume(edit self) fails NoTrip | Damaged {
   @older = copy @recorder
   @newer = copy @recorder
   @saves = [copy @recorder]
-  prove @saves[0].has_trip_of(@recorder)
 }
 
 // A cut in a trip's first save gives the new trip, the store's earlier trip whole, or a refusal.
@@ -151,7 +148,6 @@ pub fn first_cut_gives_no_mixture(
     earlier.snapshot(),
     before.snapshot(),
   )
-  prove store[0] != 1 or earlier.is_held_by(store) or recorder.is_held_by(store)
   resumed = Recorder.resume(store) catch _ { return proof_only(true) }
   proof_only(resumed.has_trip_of(recorder) or resumed.has_trip_of(earlier))
 }
@@ -170,7 +166,6 @@ pub fn changed_store_gives_no_other_trip(
   var store = copy logger.store
   proof store_layout.change_is_seen(store, logger.recorder.snapshot(), at, byte)
   store[at] = byte
-  prove logger.recorder.is_held_by(store) or store_layout.open(store) fails Damaged(_)
   resumed = Recorder.resume(store) catch Damaged { return proof_only(true) }
   proof_only(resumed.has_trip_of(logger.recorder))
 }

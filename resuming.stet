@@ -102,7 +102,6 @@ fn Recorder.replay(edit self, snapshot: Snapshot) fails Full | Damaged {
   var position = 8 * layout.header_size
   proof replay_can_go_on(self, snapshot)
   while position < end {
-    invariant position >= 0 and @memory.size == snapshot.memory_size and @schedule == old @schedule
     invariant every recorded: trace.Readings {
       if replays_as(snapshot, recorded) {
         @accepted.is_prefix_of(recorded)
@@ -160,9 +159,7 @@ fn Recorder.add_repeats(edit self, count: Size) fails Full {
   claim @memory.size == before.memory.size and @schedule == before.schedule
 
   for done in 0..count {
-    invariant @memory.size == before.memory.size and @schedule == before.schedule
     invariant @count == before.count + done and @previous == before.previous
-    invariant @predictor == before.predictor
     invariant every recorded: trace.Readings {
       if before.repeats_in(recorded, count) { @accepted == recorded[..@count] }
     }

@@ -91,7 +91,6 @@ proof fn replay_can_go_on(recorder: Recorder, snapshot: Snapshot) {
         and (recorder.count == recorded.size or recorder.guaranteed_readings() > 0)
     }
   } by {
-    prove recorded[..recorder.count] == recorder.accepted
     if recorder.count < recorded.size {
       each_had_room(recorded, snapshot.memory_size, recorder.count)
     }
@@ -126,10 +125,7 @@ proof fn snapshot_replays(saved: Recorder) {
   prove every done in 0..=saved.count { reads_on_at(snapshot, saved.accepted, done) } by {
     trace.has_each_reading(image, saved.accepted, done)
     state = trace.state_after(saved.accepted[..done])
-    if state.runs.pending == 0 {
-      trace.reader_keeps_up(image, image, saved.accepted, done)
-      prove snapshot.load(state.position) == stream.load(image, state.position)
-    }
+    if state.runs.pending == 0 { trace.reader_keeps_up(image, image, saved.accepted, done) }
   }
 }
 
@@ -138,8 +134,6 @@ internal proof fn later_snapshot_follows(later: Recorder, earlier: Recorder) {
   require later.follows(earlier)
 
   claim later.snapshot().follows(earlier.snapshot())
-
-  prove later.accepted[..earlier.count] == earlier.accepted
 
   trace.has_each_reading(later.memory, later.accepted, earlier.count)
   trace.readings_fix_the_bits(later.memory, later.accepted, earlier.memory, earlier.accepted)
@@ -160,8 +154,6 @@ internal proof fn same_trip_has_same_bytes(a: Recorder, b: Recorder) {
   prove every at in layout.header_size..a.memory.size { a.memory[at] == b.memory[at] } by {
     stream.same_bits_make_same_byte(a.memory, b.memory, at)
   }
-
-  prove a.memory == b.memory
 }
 
 // A reading takes three and a half bytes at most, apart from what was set aside for ending runs.
@@ -174,10 +166,7 @@ internal proof fn codes_grow_slowly(later: Recorder, earlier: Recorder) {
   }
 
   each_reading_costs_little(later.accepted, 0)
-  if later.follows(earlier) {
-    prove later.accepted[..earlier.count] == earlier.accepted
-    each_reading_costs_little(later.accepted, earlier.count)
-  }
+  if later.follows(earlier) { each_reading_costs_little(later.accepted, earlier.count) }
 }
 
 proof fn each_reading_costs_little(readings: [Reading], done: Int) {

@@ -151,7 +151,7 @@ proof fn checksum_runs_on(saver: Saver, earlier: Snapshot, snapshot: Snapshot) {
   claim snapshot.header() == earlier.header()
   claim Plan(saver, snapshot).after.checksum == snapshot.body_checksum()
 
+  // The CRC of the earlier codes is carried on over the new ones.
   added = snapshot.codes[earlier.codes.size..]
-  prove snapshot.codes == earlier.codes + added
   crc.crc32_of_concatenation(crc.crc32_of(0, snapshot.header()), earlier.codes, added)
 }

@@ -10,10 +10,7 @@ pub proof fn opens_what_it_holds(store: [u8], snapshot: Snapshot) {
   at = mark_at(slot_of(store[selector_at]))
   end = codes_at + snapshot.codes.size
   prove store[at..at + mark_size] == snapshot.mark(snapshot.body_checksum())[..]
-  prove store[header_at..codes_at] == snapshot.header()[..]
   prove store[codes_at..end] == snapshot.codes
-  body_checksum_splits(store, end)
-  prove store[0] == 1
 }
 
 pub proof fn holds_what_it_opens(store: [u8], snapshot: Snapshot) {
@@ -37,9 +34,6 @@ proof fn body_checksum_splits(store: [u8], end: Int) {
 
   claim crc.crc32_of(0, store[header_at..end])
     == crc.crc32_of(crc.crc32_of(0, header), store[codes_at..end])
-
-  crc.crc32_of_concatenation(0, header, store[codes_at..end])
-  prove store[header_at..end] == header + store[codes_at..end]
 }
 
 // After a finished save, a changed byte is either refused or makes no difference.
@@ -59,13 +53,8 @@ pub proof fn change_is_seen(store: [u8], snapshot: Snapshot, at: Int, byte: u8) 
   if byte != store[at] {
     if mark <= at < mark + mark_size {
       layout.checksum_shows_change(store[mark..mark + mark_size], at - mark, byte)
-      prove changed[mark..mark + mark_size]
-        == store[mark..mark + mark_size].with_item_at(at - mark, byte)
     } else if header_at <= at < end {
-      body_checksum_splits(store, end)
       crc.crc32_shows_change(0, store[header_at..end], at - header_at, byte)
-      prove changed[mark..mark + mark_size] == store[mark..mark + mark_size]
-      prove changed[header_at..end] == store[header_at..end].with_item_at(at - header_at, byte)
     }
   }
 }
@@ -76,7 +65,4 @@ pub proof fn wrong_size_is_seen(store: [u8], snapshot: Snapshot, other: [u8]) {
   require other.is_prefix_of(store) or store.is_prefix_of(other)
 
   claim open(other) fails Damaged(_)
-
-  prove store[header_at..codes_at] == snapshot.header()[..]
-  prove if other.size > 0 { other[0] == 1 }
 }

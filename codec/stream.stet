@@ -59,8 +59,6 @@ pub proof fn same_bits_make_same_byte(a: [u8], b: [u8], at: Int) {
   prove every i in 0..8 { (a[at] >> i) % 2 == (b[at] >> i) % 2 } by {
     prove bit_at(a, 8 * at + i) == bit_at(b, 8 * at + i)
   }
-
-  bits_make_byte(a[at], b[at])
 }
 
 pub proof fn clear_byte_is_zero(memory: [u8], position: Int, at: Int) {
@@ -69,22 +67,6 @@ pub proof fn clear_byte_is_zero(memory: [u8], position: Int, at: Int) {
   claim memory[at] == 0
 
   prove every i in 0..8 { (memory[at] >> i) % 2 == 0 } by { prove bit_at(memory, 8 * at + i) == 0 }
-
-  bits_make_byte(memory[at], 0)
-}
-
-proof fn bits_make_byte(a: u8, b: u8) {
-  require every i in 0..8 { (a >> i) % 2 == (b >> i) % 2 }
-
-  claim a == b by bits
-}
-
-pub proof fn same_code_has_same_bits(a: [u8], b: [u8], position: Int, bits: u64, width: Int) {
-  require has_code(a, position, bits, width), has_code(b, position, bits, width)
-
-  claim every i in position..position + width { bit_at(a, i) == bit_at(b, i) } by {
-    prove bit_at(a, position + (i - position)) == Int(has_bit(bits, i - position))
-  }
 }
 
 // A load begins with the code that's at its position.

@@ -132,10 +132,6 @@ pub proof fn readings_fix_the_bits(long: [u8], all: [Reading], short: [u8], firs
     readings_fix_the_bits(long, all[..all.size - 1], short, first)
   } else if all.size > 0 {
     earlier = all[..all.size - 1]
-    prove first == all
     readings_fix_the_bits(long, earlier, short, earlier)
-    state = state_after(earlier)
-    (bits, width) = state.code_for(all[all.size - 1])
-    stream.same_code_has_same_bits(long, short, state.position, bits, width)
   }
 }
