@@ -1,6 +1,6 @@
 // Saves that don't finish, because the power goes or a write fails.
 
-import ../coolbox { Damaged, NoTrip, Reading, Recorder, Schedule }
+import ../coolbox { Damaged, Reading, Recorder, Schedule }
 import ./loggers { Logger, is_same_trip, warm_after_a_cut }
 import ./rounds { at, listed, readings_in }
 import ./samples { Stretch, every_minute, measured, readings_of }
@@ -79,6 +79,20 @@ test "a cut in a first save gives the new trip, the earlier one whole, or a refu
   logger.resume()
   expect logger.recorder.schedule.start == at(12, 0)
   expect readings_in(logger.recorder) == [measured(50)]
+}
+
+// The second cut puts the version back over what the first one left, so only the checksums help.
+test "two cuts in first saves give no mixture either" {
+  var logger = warm_after_a_cut(64)
+  earlier = copy logger.recorder
+  if each(true, false) { logger.store.fill(each(u8(0), 255)) }
+  logger.recorder = Recorder(64, Schedule { start: at(each(8, 12), 0), interval: 1m })
+  logger.recorder.record(measured(50))
+  logger.cut_everywhere((edit cut) => {
+    expect not cut.save_until(0, 1)
+    resumed = Recorder.resume(cut.store) catch Damaged { return }
+    expect is_same_trip(resumed, earlier) or is_same_trip(resumed, logger.recorder)
+  })
 }
 
 // Its header and its codes are the same as the earlier trip's, so no checksum tells them apart.
