@@ -36,4 +36,5 @@
 - A save doesn't read the store. So a recorder belongs to one store, and once that's been resumed from, only the resumed recorder may save to it.
 - After resuming, a reading without a moment is refused as needing one until a reading with a moment has been accepted. That changes nothing, and a full memory still refuses as full.
 - A store whose every byte is 0, or whose every byte is 255, holds no trip. One that has no bytes, is cut short or is extended is damaged.
-- A changed byte gives the last finished save or a refusal as damaged, and never an older save. Even a forged store never crashes the caller, or gives a recorder that breaks its promise.
+- After a finished save, a changed byte gives that save or a refusal as damaged, and never an older save. Between a cut and the next finished save, it may swap the two trips that the cut could have left, since no reader can tell it from the cut.
+- Even a forged store never crashes the caller, or gives a recorder that breaks its promise.

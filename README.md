@@ -143,12 +143,12 @@ Repeats are coded as runs, and changes with adaptive Rice codes, with separate s
 | Temperatures and jolts are random | 1,195 | 25 ns | 23 ns |
 
 ## What's proved
-proved.stet states the rules that span several calls, in terms of the package's public functions.
+proved.stet and proved_stores.stet state the rules that span several calls, in terms of the package's public functions.
 
 - Every accepted reading comes back exactly and in order, with missed ones still marked as missed, and so does the schedule. That holds for any readings, whenever the trip is packed, and after the memory has filled up. Without moments, it holds for any size of memory.
 - A reading that's accepted with its moment is recorded at the nearest due time, or at the earlier one if it's exactly halfway. Every due time that was skipped is recorded as missed, and the earlier readings stay. So it comes back within half an interval of its moment, which is proved for any memory of up to 64 TB.
 - There's always room for the promised number of readings, whatever they are. A new recorder promises one for every three and a half bytes after the first 22.
-- The promised time is exactly one interval for each promised reading, and every reading that's due within it is accepted, however long the pause before it. Reading n is due exactly n intervals after the start. Times stop at the end of the clock, about 18,000 years from now, and the promised time stops at about 36,000 years.
+- The promised time is exactly one interval for each promised reading, and every reading that's due within it is accepted, however long the pause before it, so long as the first after a resume has its moment. Reading n is due exactly n intervals after the start. Times stop at the end of the clock, about 18,000 years from now, and the promised time stops at about 36,000 years.
 - A reading is always refused as full when the promise is zero, and otherwise only if the due times that it skipped bring the promise to zero. Then at most seven bytes are unused, and every later reading is refused as full too. The refusal changes nothing, except that the missed readings which fitted stay.
 - Unless the memory is already full, a reading is refused as too early exactly when it was taken half an interval or more before the next due time. That changes nothing.
 - The packed trip is never larger than the memory.
@@ -159,7 +159,16 @@ proved.stet states the rules that span several calls, in terms of the package's 
 - Unpacking never reads on once it has more than `max_readings` readings, even in bytes that turn out to be damaged. A trip within that limit comes back whole, and one over it is refused, never shortened.
 - No reading and no bytes can make the package panic, short of running out of memory. Listing the periods always ends, and so does unpacking, with at most 512 readings for each byte.
 
-The proofs rely on the claims of Stet's own libraries, such as its CRC-32. They can't know that a caller of `record` records once in every interval, or that the clocks are right. If either is wrong, so are the periods' times, and time that wasn't measured can go unlisted.
+These hold for a store, after any readings, cuts, failed writes and resumes, whatever a cut leaves in its byte:
+
+- Once a save has finished, resuming always succeeds. It gives exactly the schedule, memory size, readings and promise of the last finished save, or of one that was interrupted since, and packs to the same bytes as that would have. Later cuts never lose what a resume gave, and an earlier trip never comes back.
+- A first save that finishes works whatever the store held. If the store held a trip that could be resumed, a cut in that save gives the new trip, the earlier one whole, or a refusal.
+- A save changes neither the trip, the promise nor the packed bytes. It writes only inside the store, and at most 100 bytes plus four for each reading since the last finished save. A store is at most 64 bytes larger than the memory.
+- From a resume until a reading with a moment is accepted, one without is refused as needing a moment, unless the memory is full. It's never refused that way otherwise, and the refusal changes nothing.
+- If one byte is changed after a finished save, resuming gives that save's trip or refuses the store as damaged. A store that's cut short or extended is refused as damaged. Only a blank store is refused as holding no trip, and it always is.
+- Resuming always ends. A recorder from a forged store keeps its promise, and can be saved, like any other.
+
+The proofs rely on the claims of Stet's own libraries, such as its CRC-32. They can't know that a caller of `record` records once in every interval, or that the clocks are right. If either is wrong, so are the periods' times, and time that wasn't measured can go unlisted. They also take it that a store keeps each byte once `write` has returned, that a cut disturbs no other byte, and that only one recorder saves to it.
 
 ## What's only tested, or checked in another way
 - The exact bytes of the format, and so how small a calm trip is, are only tested. The proofs show that the recorder and the unpacker agree with each other, and would still pass if both changed alike. So generated trips are also compared, byte for byte, with a plain version of the format, and one saved trip has to stay as it is.
@@ -167,5 +176,9 @@ The proofs rely on the claims of Stet's own libraries, such as its CRC-32. They 
 - Other damage, such as two changed bytes, is left to the CRC-32, which is checked on every unpacking. It misses about one in four billion random corruptions, and doesn't stop deliberate tampering. Which kind of `Damaged` is reported is only tested.
 - How many bytes unpacking allocates is only tested. Without `max_readings`, a forged megabyte can take 3 GB, and `stet check` warns a server that leaves it out.
 - Recording never allocates, with or without a moment. The compiler checks that in this package's native build, and an importer can have its own checked with `claim never allocates`, except in JavaScript. That a new recorder allocates just `memory_size` bytes is only tested. Its own fields come on top, and `pack` needs room for a copy.
+- The exact bytes of a store are only tested, and one saved store has to stay as it is. So is that a resumed recorder goes on to record just what the saved one would have.
+- A cut in a first save, over a store that couldn't be resumed from, is left to the store's CRC-32s, as is damage to more than one byte. They're checked on every resume.
+- A save never allocates, unless `write` does. The compiler checks that with a `write` that stores into a list. That resuming allocates just `memory_size` bytes is only tested.
+- Resuming records each reading again, so its time grows with their number, by about a second for each megabyte of the calmest trip. test/resume_time.stet resumes the two million that 4,096 bytes can hold, and allows a second.
 - A memory under 22 bytes, an interval that isn't positive, or a range whose low limit is above its high one is a caller's mistake, and panics where the value is made.
 - test/install.sh adds the package to an empty project, expects no warning about a loop or a panic, and runs the two examples above.
