@@ -19,7 +19,6 @@
 
 part store_proofs
 
-import arrays
 import crc
 import ../reading { Schedule }
 import ./layout { Damaged }
@@ -63,7 +62,13 @@ pub data Snapshot { memory_size: Size, schedule: Schedule, codes: [u8], ending: 
 pub fn Snapshot.load(self, position: Int) -> u64 {
   require position >= 0
 
-  window: [u8; 8] = arrays.filled_by(i => @packed_byte(position / 8 + i))
+  var window = [u8(0); 8]
+  for i in 0..8 {
+    invariant every done in 0..i { window[done] == @packed_byte(position / 8 + done) }
+
+    window[i] = @packed_byte(position / 8 + i)
+  }
+
   stream.load(window, position % 8)
 }
 
