@@ -181,4 +181,4 @@ The proofs rely on the claims of Stet's own libraries, such as its CRC-32. They 
 - A save never allocates, unless `write` does. The compiler checks that with a `write` that stores into a list. That resuming allocates just `memory_size` bytes is only tested.
 - Resuming records each reading again, so its time grows with their number, by about a second for each megabyte of the calmest trip. test/resume_time.stet resumes the two million that 4,096 bytes can hold, and allows a second.
 - A memory under 22 bytes, an interval that isn't positive, or a range whose low limit is above its high one is a caller's mistake, and panics where the value is made.
-- test/install.sh adds the package to an empty project, expects no warning about a loop or a panic, and runs the two examples above.
+- test/install.sh adds the package to an empty project, expects no warning about a loop or a panic, and runs the two examples above. test/server_warning.sh expects the warning about `max_readings`.
