@@ -1,5 +1,8 @@
 # Notes
 
+## Open question
+Should two too-warm periods be joined if a too-cold one lies between them, or the other way round? The ticket on joining says that a joined period takes the place of everything between its parts. But then a box that froze would be listed only as too warm, with no count or temperature to show it, which goes against rule 5. So they aren't joined, however long the gap. Joining them would need a way for one period to report both kinds.
+
 ## Rules that must always hold
 1. Every reading that was accepted comes back exactly and in order, and a missed one comes back as missed.
 2. If the logger promises me n more readings, it has room for the next n, however wild they are. A due time that was skipped counts as one.
@@ -13,6 +16,9 @@
 10. Whenever and however often the power goes, the readings of the trip's last finished save come back exactly, and none comes back that wasn't recorded.
 11. A resumed recorder keeps the promise that it made when it was saved.
 12. One changed byte in the store, after a finished save, never gives a different trip.
+13. With no joining gap, or one shorter than the interval, nothing is joined.
+14. The periods are in order and never overlap, and a too-warm or too-cold one begins and ends with a reading of its kind.
+15. Each period's counts of readings within the range, and of missed ones, are exact.
 
 ## Other rules
 - A shock is either a blow or a leap in temperature: any change for which Rice codes would be no shorter than the plain values.
@@ -24,7 +30,11 @@
 - A reading with a moment belongs to the nearest due time, or to the earlier one if it's exactly halfway. Skipped due times are recorded just as if the caller had recorded them as missed, and those that fit stay even if the reading is then refused as full.
 - A reading is too early if its due time is already recorded, even as missed, or if it was taken half an interval or more before the start. That changes nothing. A memory that's already full refuses as full, whatever the moment.
 - A reading stands for the time from when it's due until the next is. So a period ends when the first reading after it is due.
-- Missed readings between two warm ones split them into two periods.
+- Two too-warm periods are listed as one if the time from the end of the first to the start of the second is at most the joining gap, and no reading between them is too cold. So are two too-cold periods, if none between them is too warm. A period can have any number of parts.
+- A joined period takes the place of its parts and of the missed periods between them. Its readings are all those from the first part's start to the last part's end, and its worst temperature is the worst of its parts.
+- Missed periods aren't joined to each other, and unrecorded time is never joined. Missed readings split two warm periods unless the gap joins them.
+- The time between two periods is one interval for each reading between them, even beyond the end of the clock, where their listed times stop.
+- A negative joining gap is a caller's mistake.
 - A delivery before the start is refused, because the clocks disagree. One from the start on is believed, and hides no readings even if it's before their end.
 - No other error of a clock is guessed at. A clock that jumps forward is believed.
 - A damaged trip is refused whole, and so is one with extra bytes after it. Nothing is salvaged.
