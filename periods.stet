@@ -10,7 +10,7 @@ pub type Concern = too_cold | too_warm | missed | unrecorded
 
 // A period runs from `start` up to `end`, and its readings are
 // `trip.readings[first..first + count]`. `worst` is the lowest temperature of a cold period, or the
-// highest of a warm one.
+// highest of a warm one. `within_range` and `missed` count those of its readings.
 pub data Period {
   concern: Concern,
   start: Moment,
@@ -18,6 +18,8 @@ pub data Period {
   first: Size,
   count: Size,
   worst: Temperature?,
+  within_range: Size,
+  missed: Size,
 }
 
 // The logger's clock or the lab's is wrong, so nobody can tell how much of the trip was measured.
@@ -111,6 +113,8 @@ pub fn Trip.periods_outside(self, allowed: AllowedRange, delivered: Moment) -> L
       first: index,
       count: 0,
       worst: none,
+      within_range: 0,
+      missed: 0,
     })
   }
 
@@ -154,8 +158,17 @@ fn Trip.period_from(self, first: Size, concern: Concern, allowed: AllowedRange) 
     next += 1
   }
 
-  start = @schedule.time_of(first)
-  Period { concern, start, end: @schedule.time_of(next), first, count: next - first, worst }
+  count = next - first
+  Period {
+    concern,
+    start: @schedule.time_of(first),
+    end: @schedule.time_of(next),
+    first,
+    count,
+    worst,
+    within_range: 0,
+    missed: if concern == :missed { count } else { 0 },
+  }
 }
 
 // The claims above are written in terms of these definitions, which are never compiled.

@@ -8,8 +8,18 @@ fn periods_of(readings: [Reading], delivered: Moment) -> List<Period> {
   Trip { schedule: every_minute(), readings }.periods_outside(chilled, delivered)
 }
 
+// A period whose readings are all of its own kind.
 fn period(concern: Concern, first: Size, count: Size, worst: Temperature? = none) -> Period {
-  Period { concern, start: minute(first), end: minute(first + count), first, count, worst }
+  Period {
+    concern,
+    start: minute(first),
+    end: minute(first + count),
+    first,
+    count,
+    worst,
+    within_range: 0,
+    missed: if concern == :missed { count } else { 0 },
+  }
 }
 
 test "the limits themselves are allowed, whatever the lid and the jolts" {
@@ -33,6 +43,12 @@ test "a period has its times and its worst temperature" {
 test "missed readings are a period of their own, even between two warm ones" {
   expect periods_of([measured(90), :missed, :missed, measured(91)], minute(4))
     == [period(:too_warm, 0, 1, 90), period(:missed, 1, 2), period(:too_warm, 3, 1, 91)]
+}
+
+test "a period counts its readings that were within the range, and its missed ones" {
+  periods = periods_of([measured(90), measured(50), :missed, :missed, measured(10)], minute(7))
+  expect periods.map(each => (each.concern, each.count, each.within_range, each.missed))
+    == [(:too_warm, 1, 0, 0), (:missed, 2, 0, 2), (:too_cold, 1, 0, 0), (:unrecorded, 0, 0, 0)]
 }
 
 test "the time between the last reading and delivery is unrecorded" {
