@@ -30,6 +30,7 @@ pub type NoTrip = store_layout.NoTrip
 pub type Trip = trip.Trip
 pub type Damaged = layout.Damaged
 pub type AllowedRange = trip.AllowedRange
+pub type JoiningGap = trip.JoiningGap
 pub type Period = trip.Period
 pub type Concern = trip.Concern
 pub type DeliveredBeforeStart = trip.DeliveredBeforeStart

@@ -5,12 +5,16 @@ part of trip
 // Both limits are allowed.
 pub data AllowedRange { low: Temperature, high: Temperature } where low <= high
 
+// The longest time between two too-warm periods, or two too-cold ones, that are listed as one.
+pub type JoiningGap = Duration where it >= 0s
+
 // `unrecorded` is the time from the end of the readings to delivery, as when the memory filled up.
 pub type Concern = too_cold | too_warm | missed | unrecorded
 
 // A period runs from `start` up to `end`, and its readings are
 // `trip.readings[first..first + count]`. `worst` is the lowest temperature of a cold period, or the
-// highest of a warm one. `within_range` and `missed` count those of its readings.
+// highest of a warm one. A period that was joined wasn't out of range throughout: `within_range` of
+// its readings were within the range, and `missed` were missed.
 pub data Period {
   concern: Concern,
   start: Moment,
@@ -31,10 +35,17 @@ DeliveredBeforeStart is Shown {
   }
 }
 
-// Lists the periods that were too cold, too warm or not measured, in order. A gap is never filled
-// in by guessing, so the list is empty only if the whole trip was measured and within the range.
-pub fn Trip.periods_outside(self, allowed: AllowedRange, delivered: Moment) -> List<Period>
-    fails DeliveredBeforeStart {
+// Lists the periods that were too cold, too warm or not measured, in order. No reading is ever
+// guessed, so the list is empty only if the whole trip was measured and within the range.
+//
+// Too-warm periods that are at most `gap` apart are listed as one, and so are too-cold ones.
+// They're never joined across a period of the opposite kind, since that would hide it.
+pub fn Trip.periods_outside(
+  self,
+  allowed: AllowedRange,
+  delivered: Moment,
+  gap: JoiningGap = 0s,
+) -> List<Period> fails DeliveredBeforeStart {
   claim terminates
   claim fails == (delivered < @schedule.start)
 
@@ -78,6 +89,9 @@ pub fn Trip.periods_outside(self, allowed: AllowedRange, delivered: Moment) -> L
     fail DeliveredBeforeStart { delivered, start: @schedule.start }
   }
 
+  // The gap is measured in readings, because their times stop at the end of the clock.
+  max_between = gap / @schedule.interval
+
   var periods = List<Period>(), index = 0
   while index < @readings.size {
     invariant every period in periods {
@@ -96,7 +110,8 @@ pub fn Trip.periods_outside(self, allowed: AllowedRange, delivered: Moment) -> L
     decreases @readings.size - index
 
     if concern_of(@readings[index], allowed) is some(concern) {
-      period = @period_from(index, concern, allowed)
+      period =
+        @period_from(index, concern, allowed, if concern == :missed { 0 } else { max_between })
       index += period.count
       periods.push(period)
     } else {
@@ -130,9 +145,15 @@ fn concern_of(reading: Reading, allowed: AllowedRange) -> Concern? {
   }
 }
 
-// The period that begins at `first`, and lasts for as long as the readings have the same concern.
-fn Trip.period_from(self, first: Size, concern: Concern, allowed: AllowedRange) -> Period {
-  require first < @readings.size
+// The period that begins at `first`, and lasts for as long as it has another reading to take in.
+fn Trip.period_from(
+  self,
+  first: Size,
+  concern: Concern,
+  allowed: AllowedRange,
+  max_between: Int,
+) -> Period {
+  require first < @readings.size, max_between >= 0
   proved require shows(@readings[first], concern, allowed)
   proved require first == 0 or not shows(@readings[first - 1], concern, allowed)
 
@@ -141,34 +162,52 @@ fn Trip.period_from(self, first: Size, concern: Concern, allowed: AllowedRange) 
   claim result.count > 0
   claim result.first == first and result.concern == concern and @is_true_period(result, allowed)
 
-  var next = first + 1
+  var next = first + 1, within_range = 0, missed = Int(concern == :missed)
   var worst: Temperature? = if @readings[first] is :measured(now) { now.temperature } else { none }
-  while next < @readings.size and concern_of(@readings[next], allowed) == concern {
+  while @next_to_join(next, concern, allowed, max_between) is some(last) {
     decreases @readings.size - next
 
-    if @readings[next] is :measured(now) {
+    for between in @readings[next..last] {
+      if between is :missed { missed += 1 } else { within_range += 1 }
+    }
+
+    if @readings[last] is :measured(now) {
       so_far = worst else now.temperature
       worst = if concern == :too_cold {
         min(so_far, now.temperature)
       } else {
         max(so_far, now.temperature)
       }
+    } else {
+      missed += 1
     }
 
-    next += 1
+    next = last + 1
   }
 
-  count = next - first
-  Period {
-    concern,
-    start: @schedule.time_of(first),
-    end: @schedule.time_of(next),
-    first,
-    count,
-    worst,
-    within_range: 0,
-    missed: if concern == :missed { count } else { 0 },
+  start = @schedule.time_of(first)
+  end = @schedule.time_of(next)
+  Period { concern, start, end, first, count: next - first, worst, within_range, missed }
+}
+
+// The first reading from `next` on that has this concern, if at most `max_between` come before it,
+// and each of those is missed or within the range.
+fn Trip.next_to_join(
+  self,
+  next: Size,
+  concern: Concern,
+  allowed: AllowedRange,
+  max_between: Int,
+) -> Size? {
+  claim if result is some(found) { next <= found < @readings.size }
+
+  for index in next..@readings.size {
+    found = concern_of(@readings[index], allowed)
+    if found == concern { return index }
+    if found is some(:too_cold | :too_warm) or index - next >= max_between { break }
   }
+
+  none
 }
 
 // The claims above are written in terms of these definitions, which are never compiled.

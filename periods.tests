@@ -1,3 +1,5 @@
+import sim
+import tasks
 import ./tests/samples { every_minute, measured }
 
 const chilled = AllowedRange { low: 20, high: 80 }
@@ -6,6 +8,20 @@ fn minute(count: Int) -> Moment { every_minute().start + 1m * count }
 
 fn periods_of(readings: [Reading], delivered: Moment) -> List<Period> {
   Trip { schedule: every_minute(), readings }.periods_outside(chilled, delivered)
+}
+
+// The trip is delivered when its next reading would be due.
+fn periods_with_gap(readings: [Reading], gap: Duration) -> List<Period> {
+  Trip { schedule: every_minute(), readings }.periods_outside(chilled, minute(readings.size), gap)
+}
+
+// A reading with no temperature is missed.
+fn readings_of(temperatures: [Temperature?]) -> List<Reading> {
+  temperatures.map(given => if given is some(temperature) {
+    measured(temperature)
+  } else {
+    :missed
+  })
 }
 
 // A period whose readings are all of its own kind.
@@ -68,6 +84,90 @@ test "a warm reading is listed even if its time is beyond the end of the clock" 
   schedule = Schedule { start: minute(0), interval: 24h * 365 * 10_000 }
   trip = Trip { schedule, readings: [measured(50), measured(50), measured(50), measured(99)] }
   expect trip.periods_outside(chilled, minute(1)).map(each => each.first) == [3]
+}
+
+const hovering = readings_of([79, 81, 80, 83, 79, 78, 82, 79])
+const patchy = readings_of([none, 90, none, none, 94, 75, 91, none])
+
+test "nothing is joined without a gap, or with one that's shorter than the interval" {
+  apart = [period(:too_warm, 1, 1, 81), period(:too_warm, 3, 1, 83), period(:too_warm, 6, 1, 82)]
+  expect periods_of(hovering, minute(8)) == apart
+  expect periods_with_gap(hovering, each(0s, 59s)) == apart
+}
+
+test "warm periods are joined if they're at most the gap apart" {
+  expect periods_with_gap(hovering, each(1m, 119s))
+    == [Period { ..period(:too_warm, 1, 3, 83), within_range: 1 }, period(:too_warm, 6, 1, 82)]
+  expect periods_with_gap(hovering, 2m)
+    == [Period { ..period(:too_warm, 1, 6, 83), within_range: 3 }]
+}
+
+test "a joined period takes in the missed readings between its parts, and no others" {
+  expect periods_with_gap(patchy, 2m) == [
+    period(:missed, 0, 1),
+    Period { ..period(:too_warm, 1, 6, 94), within_range: 1, missed: 2 },
+    period(:missed, 7, 1),
+  ]
+}
+
+test "missed readings that last longer than the gap still split a warm period" {
+  expect periods_with_gap(patchy, 1m) == [
+    period(:missed, 0, 1),
+    period(:too_warm, 1, 1, 90),
+    period(:missed, 2, 2),
+    Period { ..period(:too_warm, 4, 3, 94), within_range: 1 },
+    period(:missed, 7, 1),
+  ]
+}
+
+test "cold periods are joined too, but not to a warm one" {
+  expect periods_with_gap(readings_of([19, 20, 12, 45, 84]), 1h)
+    == [Period { ..period(:too_cold, 0, 3, 12), within_range: 1 }, period(:too_warm, 4, 1, 84)]
+}
+
+test "missed and unrecorded time aren't joined" {
+  trip = Trip { schedule: every_minute(), readings: readings_of([45, none, 45, none, 90]) }
+  expect trip.periods_outside(chilled, minute(7), gap: 1h) == [
+    period(:missed, 1, 1),
+    period(:missed, 3, 1),
+    period(:too_warm, 4, 1, 90),
+    Period { ..period(:unrecorded, 5, 0), end: minute(7) },
+  ]
+}
+
+test "with a gap, a fine trip still has no periods, and a delivery before the start is refused" {
+  trip = Trip { schedule: every_minute(), readings: List.filled(60, measured(45)) }
+  expect trip.periods_outside(chilled, minute(60), gap: 1h) == []
+  expect trip.periods_outside(chilled, minute(-1), gap: 1h) fails DeliveredBeforeStart { .. }
+}
+
+test "joining never hides a freeze between warm periods, or warmth between cold ones" {
+  expect periods_with_gap(readings_of([90, -5, 91, -6]), 1h) == [
+    period(:too_warm, 0, 1, 90),
+    period(:too_cold, 1, 1, -5),
+    period(:too_warm, 2, 1, 91),
+    period(:too_cold, 3, 1, -6),
+  ]
+
+  expect periods_with_gap(readings_of([90, none, 10, 45, -5, 45, 91]), 1h) == [
+    period(:too_warm, 0, 1, 90),
+    period(:missed, 1, 1),
+    Period { ..period(:too_cold, 2, 3, -5), within_range: 1 },
+    period(:too_warm, 6, 1, 91),
+  ]
+}
+
+test "periods beyond the end of the clock are still as far apart as their readings" {
+  schedule = Schedule { start: minute(0), interval: 24h * 365 * 10_000 }
+  trip = Trip { schedule, readings: readings_of([50, 50, 99, 50, 99]) }
+  expect trip.periods_outside(chilled, minute(1), each(0s, 1h)).map(found => found.first) == [2, 4]
+  expect trip.periods_outside(chilled, minute(1), schedule.interval).map(found => found.count)
+    == [3]
+}
+
+test "a negative gap is a caller's mistake" {
+  sim.allow_panics(1)
+  expect tasks.isolated(() => periods_with_gap(hovering, -1us)) fails tasks.StopReport { .. }
 }
 
 // With so few temperatures, neighbors often have the same concern.
