@@ -200,3 +200,51 @@ test "the periods agree with grouping the readings" (levels: List<Level?>, minut
 
   expect periods_of(readings, delivered) == expected
 }
+
+// Joins the periods of a list that was made without a gap, by their times, as staff would by hand.
+fn joined_by_hand(parts: [Period], readings: [Reading], gap: Duration) -> List<Period> {
+  var periods = List<Period>()
+  for part in parts {
+    if periods.find_last_where(earlier => earlier.concern != :missed) is some(at)
+        and periods[at].concern == part.concern
+        and part.start - periods[at].end <= gap {
+      first = periods[at].first
+      inside = readings[first..part.first + part.count]
+      temperatures = inside.filter_map(reading => if reading is :measured(now) {
+        some(now.temperature)
+      } else {
+        none
+      })
+
+      worst = if part.concern == :too_cold { temperatures.min() } else { temperatures.max() }
+      periods.truncate(at)
+      periods.push(Period {
+        ..period(part.concern, first, inside.size, worst),
+        within_range: temperatures.count(temperature => 20 <= temperature <= 80),
+        missed: inside.size - temperatures.size,
+      })
+    } else {
+      periods.push(part)
+    }
+  }
+
+  periods
+}
+
+test "every short trip agrees with joining its periods by hand" {
+  choices = readings_of([none, 10, 19, 50, 81, 90])
+  gap = each(0s, 59s, 1m, 119s, 2m, 3m, 1h)
+  for code in 0..choices.size.pow(5) {
+    readings = List.filled_by(5, at => choices[code / choices.size.pow(at) % choices.size])
+    expect periods_with_gap(readings, gap)
+      == joined_by_hand(periods_of(readings, minute(5)), readings, gap)
+  }
+}
+
+test "longer trips agree with joining by hand" (levels: List<Level?>, minutes_late: u8, steps: u8) {
+  readings = readings_of(levels.map(level => level.map(n => i16(10 * n))))
+  delivered = minute(readings.size + minutes_late)
+  gap = 10s * steps
+  expect Trip { schedule: every_minute(), readings }.periods_outside(chilled, delivered, gap)
+    == joined_by_hand(periods_of(readings, delivered), readings, gap)
+}
