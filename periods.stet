@@ -49,6 +49,8 @@ pub fn Trip.periods_outside(
   claim terminates
   claim fails == (delivered < @schedule.start)
 
+  spec in_gap = @intervals_in(gap)
+
   // Every reading that's missed or out of range is in a period.
   claim if succeeds {
     every index, reading in @readings {
@@ -65,7 +67,7 @@ pub fn Trip.periods_outside(
   // Each period tells the truth, and they're in order and don't overlap.
   claim if succeeds {
     every period in result {
-      @is_true_period(period, allowed) or @is_true_ending(period, delivered)
+      @is_true_period(period, allowed, in_gap) or @is_true_ending(period, delivered)
     }
   }
 
@@ -73,6 +75,15 @@ pub fn Trip.periods_outside(
     every at in 1..result.size {
       result[at - 1].first + result[at - 1].count <= result[at].first
         and result[at - 1].end <= result[at].start
+    }
+  }
+
+  // A gap that's shorter than the interval joins nothing.
+  claim if succeeds and gap < @schedule.interval {
+    every period in result {
+      every index in period.first..period.first + period.count {
+        shows(@readings[index], period.concern, allowed)
+      }
     }
   }
 
@@ -95,7 +106,7 @@ pub fn Trip.periods_outside(
   var periods = List<Period>(), index = 0
   while index < @readings.size {
     invariant every period in periods {
-      @is_true_period(period, allowed) and period.first + period.count <= index
+      @is_true_period(period, allowed, max_between) and period.first + period.count <= index
     }
 
     // Nothing so far has been left out.
@@ -110,8 +121,7 @@ pub fn Trip.periods_outside(
     decreases @readings.size - index
 
     if concern_of(@readings[index], allowed) is some(concern) {
-      period =
-        @period_from(index, concern, allowed, if concern == :missed { 0 } else { max_between })
+      period = @period_from(index, concern, allowed, max_between)
       index += period.count
       periods.push(period)
     } else {
@@ -160,15 +170,25 @@ fn Trip.period_from(
   // This is why the caller's loop ends. `stet add` only uses claims that are quick to prove, so it
   // stands apart from the one below, and `next` starts after `first`.
   claim result.count > 0
-  claim result.first == first and result.concern == concern and @is_true_period(result, allowed)
+  claim result.first == first
+    and result.concern == concern
+    and @is_true_period(result, allowed, max_between)
 
   var next = first + 1, within_range = 0, missed = Int(concern == :missed)
   var worst: Temperature? = if @readings[first] is :measured(now) { now.temperature } else { none }
   while @next_to_join(next, concern, allowed, max_between) is some(last) {
+    invariant first < next <= @readings.size
+    invariant @holds_together(first, next, concern, allowed, max_between)
+    invariant @is_worst(worst, concern, first, next)
+    invariant within_range == @readings[first..next].count(reading => is_fine(reading, allowed))
+    invariant missed == @readings[first..next].count(reading => reading is :missed)
     decreases @readings.size - next
 
-    for between in @readings[next..last] {
-      if between is :missed { missed += 1 } else { within_range += 1 }
+    for index in next..last {
+      invariant within_range == @readings[first..index].count(reading => is_fine(reading, allowed))
+      invariant missed == @readings[first..index].count(reading => reading is :missed)
+
+      if @readings[index] is :missed { missed += 1 } else { within_range += 1 }
     }
 
     if @readings[last] is :measured(now) {
@@ -191,7 +211,7 @@ fn Trip.period_from(
 }
 
 // The first reading from `next` on that has this concern, if at most `max_between` come before it,
-// and each of those is missed or within the range.
+// and each of those is missed or within the range. Missed readings only join their neighbors.
 fn Trip.next_to_join(
   self,
   next: Size,
@@ -199,12 +219,19 @@ fn Trip.next_to_join(
   allowed: AllowedRange,
   max_between: Int,
 ) -> Size? {
+  require max_between >= 0
+
   claim if result is some(found) { next <= found < @readings.size }
+  claim every later in next..@readings.size {
+    (result == later) == @joins(next, later, concern, allowed, max_between)
+  }
 
   for index in next..@readings.size {
     found = concern_of(@readings[index], allowed)
     if found == concern { return index }
-    if found is some(:too_cold | :too_warm) or index - next >= max_between { break }
+    if index - next >= max_between or concern == :missed or found is some(:too_cold | :too_warm) {
+      break
+    }
   }
 
   none
@@ -233,19 +260,74 @@ spec fn same_concern(a: Reading, b: Reading, allowed: AllowedRange) -> Bool {
 
 spec fn Period.has(self, index: Int) -> Bool { @first <= index < @first + @count }
 
-// All of its readings show its concern, those on either side don't, and it has their times.
-spec fn Trip.is_true_period(self, period: Period, allowed: AllowedRange) -> Bool {
-  next = period.first + period.count
-  period.first < next <= @readings.size
-    and (every index in period.first..next { shows(@readings[index], period.concern, allowed) })
-    and (period.first == 0 or not shows(@readings[period.first - 1], period.concern, allowed))
-    and (next == @readings.size or not shows(@readings[next], period.concern, allowed))
-    and period.start == @schedule.time_of(period.first)
-    and period.end == @schedule.time_of(next)
-    and @is_worst(period.worst, period.concern, period.first, next)
+// The most readings that last no longer than the gap.
+spec fn Trip.intervals_in(self, gap: JoiningGap) -> Int {
+  spec interval = @schedule.interval.micros()
+  claim result * interval <= gap.micros() < (result + 1) * interval
+
+  gap.micros() / @schedule.interval.micros()
 }
 
-// It's one of the temperatures in `first..next`, and none is further out.
+// Whether the reading can lie between two parts of a period that has this concern.
+spec fn can_lie_between(reading: Reading, concern: Concern, allowed: AllowedRange) -> Bool {
+  concern is :too_cold | :too_warm and (reading is :missed or is_fine(reading, allowed))
+}
+
+// Whether a period that has got as far as `next` has to take in the reading at `later`.
+spec fn Trip.joins(
+  self,
+  next: Int,
+  later: Int,
+  concern: Concern,
+  allowed: AllowedRange,
+  max_between: Int,
+) -> Bool {
+  0 <= next <= later < @readings.size
+    and shows(@readings[later], concern, allowed)
+    and later - next <= max_between
+    and every index in next..later { can_lie_between(@readings[index], concern, allowed) }
+}
+
+// The readings in `first..next` begin and end with the concern, and none is too far from the next
+// that shows it.
+spec fn Trip.holds_together(
+  self,
+  first: Int,
+  next: Int,
+  concern: Concern,
+  allowed: AllowedRange,
+  max_between: Int,
+) -> Bool {
+  0 <= first < next <= @readings.size
+    and shows(@readings[first], concern, allowed)
+    and shows(@readings[next - 1], concern, allowed)
+    and every index in first..next {
+      shows(@readings[index], concern, allowed)
+        or (can_lie_between(@readings[index], concern, allowed)
+          and any later in index..next { @joins(index, later, concern, allowed, max_between) })
+    }
+}
+
+// It holds together, leaves out nothing that it should take in, and has its readings' times, worst
+// temperature and counts.
+spec fn Trip.is_true_period(self, period: Period, allowed: AllowedRange, max_between: Int) -> Bool {
+  first = period.first
+  next = first + period.count
+  @holds_together(first, next, period.concern, allowed, max_between)
+    and (first == 0 or not shows(@readings[first - 1], period.concern, allowed))
+    and (next == @readings.size or not shows(@readings[next], period.concern, allowed))
+    and (every later in next..@readings.size {
+      not @joins(next, later, period.concern, allowed, max_between)
+    })
+    and period.start == @schedule.time_of(first)
+    and period.end == @schedule.time_of(next)
+    and @is_worst(period.worst, period.concern, first, next)
+    and period.within_range == @readings[first..next].count(reading => is_fine(reading, allowed))
+    and period.missed == @readings[first..next].count(reading => reading is :missed)
+}
+
+// It's one of the temperatures in `first..next`, and none is further out. Only a missed period has
+// none.
 spec fn Trip.is_worst(self, worst: Temperature?, concern: Concern, first: Int, next: Int) -> Bool {
   require 0 <= first <= next <= @readings.size
 
@@ -254,12 +336,13 @@ spec fn Trip.is_worst(self, worst: Temperature?, concern: Concern, first: Int, n
     @readings[index] is :measured(now) and now.temperature == temperature
   })
     and every index in first..next {
-      @readings[index] is :measured(now)
-        and if concern == :too_cold {
+      if @readings[index] is :measured(now) {
+        if concern == :too_cold {
           now.temperature >= temperature
         } else {
           now.temperature <= temperature
         }
+      }
     }
 }
 
@@ -271,4 +354,6 @@ spec fn Trip.is_true_ending(self, period: Period, delivered: Moment) -> Bool {
     and period.first == @readings.size
     and period.count == 0
     and period.worst is none
+    and period.within_range == 0
+    and period.missed == 0
 }

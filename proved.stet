@@ -5,7 +5,9 @@ part proved_stores
 import ./codec/layout
 import ./codec/saving
 import ./codec/store_layout
-import ./coolbox { AllowedRange, Damaged, MemorySize, NoTrip, Reading, Recorder, Schedule, Trip }
+import ./coolbox {
+  AllowedRange, Damaged, JoiningGap, MemorySize, NoTrip, Reading, Recorder, Schedule, Trip,
+}
 import ./recorder as recording
 
 // Whatever is offered to a recorder, its trip unpacks to the schedule and just the readings that it
@@ -173,13 +175,40 @@ fn is_refused(image: [u8]) -> Bool {
   false
 }
 
-// Take any moment between the start and delivery. It's in a listed period unless the reading that
-// stands for it was measured and within the range, and then it's in none. This works out which
-// reading that is by itself, so it doesn't rely on `time_of` or on a period's `first` and `count`.
+// Take any moment between the start and delivery. If nothing is joined, it's in a listed period
+// unless the reading that stands for it was measured and within the range, and then it's in none.
+// This works out which reading that is by itself, so it doesn't rely on `time_of` or on a period's
+// `first` and `count`.
 pub proof fn every_moment_is_accounted_for(
   trip: Trip,
   allowed: AllowedRange,
   delivered: Moment,
+  short_gap: JoiningGap,
+  moment: Moment,
+) {
+  require trip.schedule.start <= moment < delivered, short_gap < trip.schedule.interval
+
+  spec index = (moment.micros() - trip.schedule.start.micros()) / trip.schedule.interval.micros()
+  spec was_fine = index < trip.readings.size
+    and trip.readings[index] is :measured(now)
+    and allowed.low <= now.temperature <= allowed.high
+
+  claim was_fine != any period in trip.periods_outside(allowed, delivered) {
+    period.start <= moment < period.end
+  }
+
+  claim was_fine != any period in trip.periods_outside(allowed, delivered, short_gap) {
+    period.start <= moment < period.end
+  }
+}
+
+// However long the gap, the list still shows what happened at each moment. A freeze is never listed
+// as warmth or the other way round, and no period passes for unbroken if it wasn't.
+pub proof fn joining_hides_nothing(
+  trip: Trip,
+  allowed: AllowedRange,
+  delivered: Moment,
+  gap: JoiningGap,
   moment: Moment,
 ) {
   require trip.schedule.start <= moment < delivered
@@ -189,7 +218,21 @@ pub proof fn every_moment_is_accounted_for(
     and trip.readings[index] is :measured(now)
     and allowed.low <= now.temperature <= allowed.high
 
-  claim was_fine != any period in trip.periods_outside(allowed, delivered) {
+  claim was_fine or any period in trip.periods_outside(allowed, delivered, gap) {
     period.start <= moment < period.end
+  }
+
+  claim every period in trip.periods_outside(allowed, delivered, gap) {
+    if period.start <= moment < period.end {
+      match trip.readings.get(index) {
+        none => period.concern == :unrecorded
+        some(:missed) => period.missed > 0
+        some(:measured(now)) if now.temperature < allowed.low =>
+          period.concern == :too_cold and period.worst is some(worst) and worst <= now.temperature
+        some(:measured(now)) if now.temperature > allowed.high =>
+          period.concern == :too_warm and period.worst is some(worst) and worst >= now.temperature
+        some(:measured(_)) => period.within_range > 0
+      }
+    }
   }
 }
