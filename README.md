@@ -53,9 +53,41 @@ too_warm from 2027-01-15T08:30:00.000Z to 2027-01-15T08:31:00.000Z
 | `recorder.save(write)` | Saves the trip so far, by calling `write(at, byte)` for each byte to put in the store. It fails only if `write` does. |
 | `Recorder.resume(store)` | Takes just the store's bytes, and returns the recorder that was saved there. It fails with `NoTrip` if the store is blank, and otherwise with `Damaged`. |
 | `Trip.unpack(bytes, max_readings)` | Returns the schedule and the readings, or fails with `Damaged`. A byte can stand for 512 readings, which take 3 KB, so pass `max_readings` if the bytes could come from anyone else. Without it there's no limit. |
-| `trip.periods_outside(allowed, delivered)` | Lists the periods that were too cold, too warm, missed, or unrecorded because the readings ended before delivery. Both limits are allowed. It fails with `DeliveredBeforeStart` if `delivered` is before the trip's start, since the clocks then disagree. |
+| `trip.periods_outside(allowed, delivered, gap)` | Lists the periods that were too cold, too warm, missed, or unrecorded because the readings ended before delivery. Both limits are allowed. If `gap` is given, periods that are close together are joined. It fails with `DeliveredBeforeStart` if `delivered` is before the trip's start, since the clocks then disagree. |
 
 demo/main.stet logs a whole round, and builds with `stet build demo/main.stet -o tmp/demo`.
+
+## Joining periods that are close together
+A box that hovers near a limit can list hundreds of periods. Give a `gap`, and too-warm periods that are at most that far apart are listed as one. So are too-cold ones.
+
+```stet
+import lab/coolbox { AllowedRange, Measurement, Reading, Schedule, Temperature, Trip }
+import time
+
+fn measured(temperature: Temperature) -> Reading { :measured(Measurement { temperature }) }
+
+fn main() {
+  start = Moment.from_seconds(1_800_000_000)
+  trip = Trip {
+    schedule: Schedule { start, interval: 1m },
+    readings: [:missed, measured(90), :missed, :missed, measured(94), measured(75), measured(91)],
+  }
+
+  for period in trip.periods_outside(AllowedRange { low: 20, high: 80 }, start + 7m, gap: 2m) {
+    times = "from {time.time_of_day(period.start)} to {time.time_of_day(period.end)}"
+    counts = "{period.within_range} within the range and {period.missed} missed, of {period.count}"
+    Console.print("{period.concern} {times}: {counts}")
+  }
+}
+```
+```text
+missed from 08:00:00 to 08:01:00: 0 within the range and 1 missed, of 1
+too_warm from 08:01:00 to 08:07:00: 1 within the range and 2 missed, of 6
+```
+
+- A joined period takes the place of its parts and of the missed periods between them, and has the worst temperature of its parts. Show its `within_range` and `missed`, or it will pass for unbroken time out of range. Every period has both counts.
+- **Warm periods are never joined across a cold one,** or cold ones across a warm one, since that would hide it.
+- Missed periods aren't joined to each other, and unrecorded time is never joined.
 
 ## Through a power cut
 A logger can save its trip to a store, such as an EEPROM, whose bytes last without power and can be written singly. Writing one byte must never disturb another, so **flash that's erased by pages isn't covered.**
@@ -153,8 +185,10 @@ proved.stet and proved_stores.stet state the rules that span several calls, in t
 - Unless the memory is already full, a reading is refused as too early exactly when it was taken half an interval or more before the next due time. That changes nothing.
 - The packed trip is never larger than the memory.
 - Listing the periods is refused exactly when the delivery is before the start, so such a trip is never called fine. Every other delivery gets a list.
-- A moment between the start and delivery is in a listed period unless its reading was measured and within the range, and then it's in none. Every reading that's missed or out of range is listed, even one after delivery, and the list is empty only if there's nothing to list.
-- Periods are in order and don't overlap, and each has just the readings of its kind, their times and their worst temperature. Unrecorded time is listed once, at the end, with no readings and no temperature.
+- A moment between the start and delivery is in a listed period unless its reading was measured and within the range. Then it's in none, or in a joined period that counts it. Every reading that's missed or out of range is listed, even one after delivery, and the list is empty only if there's nothing to list.
+- Periods are in order and don't overlap. Each begins and ends with a reading of its kind, and has its readings' times, their worst temperature, and exact counts of those within the range and those missed. Unrecorded time is listed once, at the end, with no readings and no temperature.
+- Two too-warm periods, or two too-cold ones, are joined exactly when the readings between them last no longer than the gap, and are all missed or within the range. Nothing else is joined. With no gap, or one shorter than the interval, each period is a whole unbroken stretch of readings of its kind.
+- Whatever the gap, a reading that's too cold is in a too-cold period, one that's too warm is in a too-warm period, and a missed one is in a period that counts it.
 - A packed trip is refused if any one byte is changed, if it's cut short, or if it has extra bytes after it. Nothing is accepted unless its CRC-32 is right.
 - Unpacking never reads on once it has more than `max_readings` readings, even in bytes that turn out to be damaged. A trip within that limit comes back whole, and one over it is refused, never shortened.
 - No reading and no bytes can make the package panic, short of running out of memory. Listing the periods always ends, and so does unpacking, with at most 512 readings for each byte.
@@ -180,5 +214,6 @@ The proofs rely on the claims of Stet's own libraries, such as its CRC-32. They 
 - A cut in a first save, over a store that couldn't be resumed from, is left to the store's CRC-32s, as is damage to more than one byte. They're checked on every resume.
 - A save never allocates, unless `write` does. The compiler checks that with a `write` that stores into a list. That resuming allocates just `memory_size` bytes is only tested.
 - Resuming records each reading again, so its time grows with their number, by about a second for each megabyte of the calmest trip. test/resume_time.stet resumes the two million that 4,096 bytes can hold, and allows a second.
-- A memory under 22 bytes, an interval that isn't positive, or a range whose low limit is above its high one is a caller's mistake, and panics where the value is made.
-- test/install.sh adds the package to an empty project, expects no warning about a loop or a panic, and runs the two examples above. test/server_warning.sh expects the warning about `max_readings`.
+- The time that listing takes is only tested. test/joining_time.stet lists a million readings with a gap of a minute and of 100 years, and allows a second for each.
+- A memory under 22 bytes, an interval that isn't positive, a negative gap, or a range whose low limit is above its high one is a caller's mistake, and panics where the value is made.
+- test/install.sh adds the package to an empty project, expects no warning about a loop or a panic, and runs the three examples above. test/server_warning.sh expects the warning about `max_readings`.

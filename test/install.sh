@@ -21,7 +21,7 @@ block() {
     $0 == fence { inside = ++seen == number }' "$package/README.md"
 }
 
-for number in 1 2; do
+for number in 1 2 3; do
   block stet $number >src/main.stet
   block text $number >expected.txt
   stet build src/main.stet --dev -o example
