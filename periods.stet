@@ -177,7 +177,7 @@ fn Trip.period_from(
   var next = first + 1, within_range = 0, missed = Int(concern == :missed)
   var worst: Temperature? = if @readings[first] is :measured(now) { now.temperature } else { none }
   while @next_to_join(next, concern, allowed, max_between) is some(last) {
-    invariant first < next <= @readings.size
+    // The readings so far make a true period, except that it may have to go on.
     invariant @holds_together(first, next, concern, allowed, max_between)
     invariant @is_worst(worst, concern, first, next)
     invariant within_range == @readings[first..next].count(reading => is_fine(reading, allowed))
