@@ -175,34 +175,55 @@ Repeats are coded as runs, and changes with adaptive Rice codes, with separate s
 | Temperatures and jolts are random | 1,195 | 25 ns | 23 ns |
 
 ## What's proved
-proved.stet and proved_stores.stet state the rules that span several calls, in terms of the package's public functions.
+proved.stet and proved_stores.stet state the rules that span several calls, in terms of the package's public functions. The *promise* is what `guaranteed_readings()` returns.
 
-- Every accepted reading comes back exactly and in order, with missed ones still marked as missed, and so does the schedule. That holds for any readings, whenever the trip is packed, and after the memory has filled up. Without moments, it holds for any size of memory.
-- A reading that's accepted with its moment is recorded at the nearest due time, or at the earlier one if it's exactly halfway. Every due time that was skipped is recorded as missed, and the earlier readings stay. So it comes back within half an interval of its moment, which is proved for any memory of up to 64 TB.
+### Recording
+- Every accepted reading comes back exactly and in order, with missed ones still marked as missed, and so does the schedule. That holds whenever the trip is packed, even after the memory has filled up.
+- Reading n is due exactly n intervals after the start.
+- A reading that's accepted with its moment comes back at the nearest due time, or at the earlier one if it's exactly halfway. Every due time that was skipped comes back as missed.
 - There's always room for the promised number of readings, whatever they are. A new recorder promises one for every three and a half bytes after the first 22.
-- The promised time is exactly one interval for each promised reading, and every reading that's due within it is accepted, however long the pause before it, so long as the first after a resume has its moment. Reading n is due exactly n intervals after the start. Times stop at the end of the clock, about 18,000 years from now, and the promised time stops at about 36,000 years.
-- A reading is always refused as full when the promise is zero, and otherwise only if the due times that it skipped bring the promise to zero. Then at most seven bytes are unused, and every later reading is refused as full too. The refusal changes nothing, except that the missed readings which fitted stay.
+- The promised time is one interval for each promised reading. It counts from the first due time that isn't recorded yet, and not from now. No reading that's due within it is refused as full, however long the pause before it.
+- A reading is refused as full only if the promise is zero, or falls to zero as the due times that it skipped are recorded as missed. Those missed readings stay, and nothing else changes.
+- Once the promise is zero, every reading is refused as full, and at most seven bytes are unused.
 - Unless the memory is already full, a reading is refused as too early exactly when it was taken half an interval or more before the next due time. That changes nothing.
 - The packed trip is never larger than the memory.
-- Listing the periods is refused exactly when the delivery is before the start, so such a trip is never called fine. Every other delivery gets a list.
-- A moment between the start and delivery is in a listed period unless its reading was measured and within the range. Then it's in none, or in a joined period that counts it. Every reading that's missed or out of range is listed, even one after delivery, and the list is empty only if there's nothing to list.
-- Periods are in order and don't overlap. Each begins and ends with a reading of its kind, and has its readings' times, their worst temperature, and exact counts of those within the range and those missed. Unrecorded time is listed once, at the end, with no readings and no temperature.
-- Two too-warm periods, or two too-cold ones, are joined exactly when the readings between them last no longer than the gap, and are all missed or within the range. Nothing else is joined. With no gap, or one shorter than the interval, each period is a whole unbroken stretch of readings of its kind.
-- Whatever the gap, a reading that's too cold is in a too-cold period, one that's too warm is in a too-warm period, and a missed one is in a period that counts it.
+
+### Unpacking
 - A packed trip is refused if any one byte is changed, if it's cut short, or if it has extra bytes after it. Nothing is accepted unless its CRC-32 is right.
-- Unpacking never reads on once it has more than `max_readings` readings, even in bytes that turn out to be damaged. A trip within that limit comes back whole, and one over it is refused, never shortened.
-- No reading and no bytes can make the package panic, short of running out of memory. Listing the periods always ends, and so does unpacking, with at most 512 readings for each byte.
+- A trip within `max_readings` comes back whole, and one over it is refused, never shortened. Unpacking never holds more readings than that, even from damaged bytes, and gives at most 512 for each byte.
 
-These hold for a store, after any readings, cuts, failed writes and resumes, whatever a cut leaves in its byte:
+### Listing the periods
+- Listing is refused exactly when the delivery is before the start, so such a trip is never called fine.
+- The list is empty exactly when the trip's readings last until delivery, and all of them were measured and within the range.
+- Whatever the gap, a reading that's too cold is in a too-cold period, one that's too warm is in a too-warm period, and a missed one is in a period that counts it. That includes readings after delivery.
+- A reading within the range is in no period, or in a joined period that counts it.
+- If the readings end before delivery, the time from there to delivery is listed as unrecorded. That period comes last, and has no readings and no temperature.
+- Periods are in order and don't overlap. Each of the other kinds begins and ends with a reading of its kind, and has its readings' times, their worst temperature, and exact counts of those within the range and those missed.
+- Two too-warm periods, or two too-cold ones, are joined exactly when the readings between them last no longer than the gap, and are all missed or within the range. Nothing else is joined. With no gap, or one shorter than the interval, each period is a whole unbroken stretch of readings of its kind.
 
-- Once a save has finished, resuming always succeeds. It gives exactly the schedule, memory size, readings and promise of the last finished save, or of one that was interrupted since, and packs to the same bytes as that would have. Later cuts never lose what a resume gave, and an earlier trip never comes back.
+### Saving and resuming
+These hold after any readings, cuts, failed writes and resumes, whatever a cut leaves in its byte.
+
+- Once a trip's first save has finished, resuming succeeds, and an earlier trip never comes back.
+- Resuming gives the last finished save, or one that was interrupted since, with exactly its schedule, memory size, readings, promise and packed bytes. Later cuts never lose what a resume gave.
 - A first save that finishes works whatever the store held. If the store held a trip that could be resumed, a cut in that save gives the new trip, the earlier one whole, or a refusal.
 - A save changes neither the trip, the promise nor the packed bytes. It writes only inside the store, and at most 100 bytes plus four for each reading since the last finished save. A store is at most 64 bytes larger than the memory.
-- From a resume until a reading with a moment is accepted, one without is refused as needing a moment, unless the memory is full. It's never refused that way otherwise, and the refusal changes nothing.
-- If one byte is changed after a finished save, resuming gives that save's trip or refuses the store as damaged. A store that's cut short or extended is refused as damaged. Only a blank store is refused as holding no trip, and it always is.
-- Resuming always ends. A recorder from a forged store keeps its promise, and can be saved, like any other.
+- After a resume, a reading without a moment is refused until one with a moment has been accepted. The refusal changes nothing. It's `NeedsMoment` unless the memory is full, and that's the only time `NeedsMoment` is given.
 
-The proofs rely on the claims of Stet's own libraries, such as its CRC-32. They can't know that a caller of `record` records once in every interval, or that the clocks are right. If either is wrong, so are the periods' times, and time that wasn't measured can go unlisted. They also take it that a store keeps each byte once `write` has returned, that a cut disturbs no other byte, and that only one recorder saves to it.
+### A damaged store
+- If a save has finished, and nothing has been written since, one changed byte gives that save's trip or a refusal as damaged. After an interrupted save, this isn't proved, and one changed byte can swap the last finished save for the interrupted one, or the other way round.
+- A saved store that's cut short or extended is refused as damaged. A store is refused as holding no trip exactly when it's blank.
+- A recorder from a forged store keeps its promise, and can be saved, like any other.
+
+### No crashes
+No reading and no bytes can make the package panic, short of running out of memory. Unpacking, listing and resuming always end.
+
+### What the proofs leave out
+- **A refused reading isn't part of the trip.** So the list can be empty though a reading that was refused as too early was too warm.
+- They assume that the clocks are right, and that a caller of `record` records once in every interval. If not, the periods' times are wrong, and time that wasn't measured can go unlisted.
+- The rules for saving and resuming assume that a store keeps each byte once `write` has returned, and that a cut disturbs no other byte. They also assume one store for each recorder, and one recorder saving to it. A save checks none of that, so it can finish and leave a store that can't be resumed from.
+- Times stop at the end of the clock, about 18,000 years from now, and the promised time stops at about 36,000 years. That readings with moments come back is proved for memories of up to 64 TB.
+- They rely on the claims of Stet's own libraries, such as its CRC-32.
 
 ## What's only tested, or checked in another way
 - The exact bytes of the format, and so how small a calm trip is, are only tested. The proofs show that the recorder and the unpacker agree with each other, and would still pass if both changed alike. So generated trips are also compared, byte for byte, with a plain version of the format, and one saved trip has to stay as it is.
