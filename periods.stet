@@ -45,6 +45,7 @@ pub fn Trip.periods_outside(
   allowed: AllowedRange,
   delivered: Moment,
   gap: JoiningGap = 0s,
+  picked_up: Moment? = none,
 ) -> List<Period> fails DeliveredBeforeStart {
   claim terminates
   claim fails == (delivered < @schedule.start)

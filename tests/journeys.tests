@@ -1,0 +1,66 @@
+// Lists of periods for a journey that doesn't begin and end just when the readings do.
+
+import ../coolbox { AllowedRange, Concern, Period, Reading, Schedule, Temperature, Trip }
+import ./rounds { at }
+import ./samples { measured }
+
+const chilled = AllowedRange { low: 20, high: 80 }
+
+fn trip_from(start: Moment, readings: [Reading]) -> Trip {
+  Trip { schedule: Schedule { start, interval: 1m }, readings }
+}
+
+fn unrecorded(start: Moment, end: Moment, first: Size = 0) -> Period {
+  Period {
+    concern: :unrecorded,
+    start,
+    end,
+    first,
+    count: 0,
+    worst: none,
+    within_range: 0,
+    missed: 0,
+  }
+}
+
+fn outline(periods: [Period]) -> List<(Concern, Moment, Moment, Temperature?)> {
+  periods.map(period => (period.concern, period.start, period.end, period.worst))
+}
+
+fn calm_hour_from_nine() -> Trip { trip_from(at(9, 0), List.filled(60, measured(45))) }
+
+test "the time from pickup to the trip's start is unrecorded" {
+  picked_up = each(at(8, 0), at(8, 59, 59))
+  expect calm_hour_from_nine().periods_outside(chilled, at(10, 0), picked_up: picked_up)
+    == [unrecorded(picked_up, at(9, 0))]
+}
+
+test "a pickup from the start on adds no period" {
+  trip = calm_hour_from_nine()
+  expect trip.periods_outside(chilled, at(10, 0)) == []
+  for picked_up in [at(9, 0), at(9, 30), at(10, 0)] {
+    expect trip.periods_outside(chilled, at(10, 0), picked_up: picked_up) == []
+  }
+}
+
+test "a later pickup hides no readings, and no unrecorded time" {
+  trip = trip_from(at(9, 0), [measured(90), measured(45)])
+  expect outline(trip.periods_outside(chilled, at(9, 10), picked_up: at(9, each(1, 5))))
+    == [(:too_warm, at(9, 0), at(9, 1), 90), (:unrecorded, at(9, 2), at(9, 10), none)]
+}
+
+test "the time before the start is never joined" {
+  trip = trip_from(at(9, 0), [:missed, measured(90), measured(45), measured(94)])
+  periods = trip.periods_outside(chilled, at(9, 10), gap: 1h, picked_up: at(8, 0))
+  expect outline(periods) == [
+    (:unrecorded, at(8, 0), at(9, 0), none),
+    (:missed, at(9, 0), at(9, 1), none),
+    (:too_warm, at(9, 1), at(9, 4), 94),
+    (:unrecorded, at(9, 4), at(9, 10), none),
+  ]
+
+  expect periods[2].count == 3 and periods[2].within_range == 1
+
+  expect trip_from(at(9, 0), []).periods_outside(chilled, at(9, 10), gap: 1h, picked_up: at(8, 0))
+    == [unrecorded(at(8, 0), at(9, 0)), unrecorded(at(9, 0), at(9, 10))]
+}
