@@ -175,29 +175,48 @@ fn is_refused(image: [u8]) -> Bool {
   false
 }
 
-// Take any moment between the start and delivery. If nothing is joined, it's in a listed period
-// unless the reading that stands for it was measured and within the range, and then it's in none.
-// This works out which reading that is by itself, so it doesn't rely on `time_of` or on a period's
-// `first` and `count`.
+// The reading that stands for a moment, if there is one. This works that out by itself, so the laws
+// below don't rely on `time_of` or on a period's `first` and `count`.
+spec fn reading_at(trip: Trip, moment: Moment) -> Reading? {
+  if moment < trip.schedule.start { return none }
+  index = (moment.micros() - trip.schedule.start.micros()) / trip.schedule.interval.micros()
+  if index < trip.readings.size { trip.readings[index] } else { none }
+}
+
+spec fn was_fine_at(trip: Trip, allowed: AllowedRange, moment: Moment) -> Bool {
+  reading_at(trip, moment) is some(:measured(now))
+    and allowed.low <= now.temperature <= allowed.high
+}
+
+// Whether the trip can be listed, and the moment is from its pickup or its start, up to delivery.
+spec fn is_on_the_way(trip: Trip, picked_up: Moment?, delivered: Moment, moment: Moment) -> Bool {
+  start = trip.schedule.start
+  pickup = picked_up else start
+  start <= delivered
+    and pickup <= delivered
+    and (start <= moment or pickup <= moment)
+    and moment < delivered
+}
+
+// Take any moment on the way. If nothing is joined, it's in a listed period unless it has a reading
+// that was measured and within the range, and then it's in none.
 pub proof fn every_moment_is_accounted_for(
   trip: Trip,
   allowed: AllowedRange,
+  picked_up: Moment?,
   delivered: Moment,
   short_gap: JoiningGap,
   moment: Moment,
 ) {
-  require trip.schedule.start <= moment < delivered, short_gap < trip.schedule.interval
+  require is_on_the_way(trip, picked_up, delivered, moment), short_gap < trip.schedule.interval
 
-  spec index = (moment.micros() - trip.schedule.start.micros()) / trip.schedule.interval.micros()
-  spec was_fine = index < trip.readings.size
-    and trip.readings[index] is :measured(now)
-    and allowed.low <= now.temperature <= allowed.high
+  spec was_fine = was_fine_at(trip, allowed, moment)
 
-  claim was_fine != any period in trip.periods_outside(allowed, delivered) {
+  claim was_fine != any period in trip.periods_outside(allowed, delivered, picked_up: picked_up) {
     period.start <= moment < period.end
   }
 
-  claim was_fine != any period in trip.periods_outside(allowed, delivered, short_gap) {
+  claim was_fine != any period in trip.periods_outside(allowed, delivered, short_gap, picked_up) {
     period.start <= moment < period.end
   }
 }
@@ -207,24 +226,22 @@ pub proof fn every_moment_is_accounted_for(
 pub proof fn joining_hides_nothing(
   trip: Trip,
   allowed: AllowedRange,
+  picked_up: Moment?,
   delivered: Moment,
   gap: JoiningGap,
   moment: Moment,
 ) {
-  require trip.schedule.start <= moment < delivered
+  require is_on_the_way(trip, picked_up, delivered, moment)
 
-  spec index = (moment.micros() - trip.schedule.start.micros()) / trip.schedule.interval.micros()
-  spec was_fine = index < trip.readings.size
-    and trip.readings[index] is :measured(now)
-    and allowed.low <= now.temperature <= allowed.high
+  spec was_fine = was_fine_at(trip, allowed, moment)
 
-  claim was_fine or any period in trip.periods_outside(allowed, delivered, gap) {
+  claim was_fine or any period in trip.periods_outside(allowed, delivered, gap, picked_up) {
     period.start <= moment < period.end
   }
 
-  claim every period in trip.periods_outside(allowed, delivered, gap) {
+  claim every period in trip.periods_outside(allowed, delivered, gap, picked_up) {
     if period.start <= moment < period.end {
-      match trip.readings.get(index) {
+      match reading_at(trip, moment) {
         none => period.concern == :unrecorded
         some(:missed) => period.missed > 0
         some(:measured(now)) if now.temperature < allowed.low =>
