@@ -19,6 +19,7 @@ Should two too-warm periods be joined if a too-cold one lies between them, or th
 13. With no joining gap, or one shorter than the interval, nothing is joined.
 14. The periods are in order and never overlap, and a too-warm or too-cold one begins and ends with a reading of its kind.
 15. Each period's counts of readings within the range, and of missed ones, are exact.
+16. A trip that's listed with its pickup is never called fine unless it was measured from pickup to delivery.
 
 ## Other rules
 - A shock is either a blow or a leap in temperature: any change for which Rice codes would be no shorter than the plain values.
@@ -36,6 +37,7 @@ Should two too-warm periods be joined if a too-cold one lies between them, or th
 - The time between two periods is one interval for each reading between them, even beyond the end of the clock, where their listed times stop.
 - A negative joining gap is a caller's mistake.
 - A delivery before the start is refused, because the clocks disagree. One from the start on is believed, and hides no readings even if it's before their end.
+- Unrecorded time at the end runs from the end of the readings, even if the pickup is later than that.
 - No other error of a clock is guessed at. A clock that jumps forward is believed.
 - A damaged trip is refused whole, and so is one with extra bytes after it. Nothing is salvaged.
 - A recorder is resumed from its store, and never from packed bytes. A store is at most 64 bytes larger than the memory.

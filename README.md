@@ -29,15 +29,18 @@ fn main() {
 
   Console.print("{recorder.guaranteed_time() / 1h} more hours are guaranteed")
 
-  // At delivery.
+  // At delivery. Both moments are by the lab's clock.
+  (picked_up, delivered) = (start - 5m, start + 31m)
+  allowed = AllowedRange { low: 20, high: 80 }
   trip = Trip.unpack(recorder.pack(), max_readings: 3_000_000)
-  for period in trip.periods_outside(AllowedRange { low: 20, high: 80 }, delivered: start + 31m) {
+  for period in trip.periods_outside(allowed, delivered, picked_up: picked_up) {
     Console.print("{period.concern} from {period.start} to {period.end}")
   }
 }
 ```
 ```text
 19 more hours are guaranteed
+unrecorded from 2027-01-15T07:55:00.000Z to 2027-01-15T08:00:00.000Z
 missed from 2027-01-15T08:01:00.000Z to 2027-01-15T08:30:00.000Z
 too_warm from 2027-01-15T08:30:00.000Z to 2027-01-15T08:31:00.000Z
 ```
@@ -53,7 +56,9 @@ too_warm from 2027-01-15T08:30:00.000Z to 2027-01-15T08:31:00.000Z
 | `recorder.save(write)` | Saves the trip so far, by calling `write(at, byte)` for each byte to put in the store. It fails only if `write` does. |
 | `Recorder.resume(store)` | Takes just the store's bytes, and returns the recorder that was saved there. It fails with `NoTrip` if the store is blank, and otherwise with `Damaged`. |
 | `Trip.unpack(bytes, max_readings)` | Returns the schedule and the readings, or fails with `Damaged`. A byte can stand for 512 readings, which take 3 KB, so pass `max_readings` if the bytes could come from anyone else. Without it there's no limit. |
-| `trip.periods_outside(allowed, delivered, gap)` | Lists the periods that were too cold, too warm, missed, or unrecorded because the readings ended before delivery. Both limits are allowed. If `gap` is given, periods that are close together are joined. It fails with `DeliveredBeforeStart` if `delivered` is before the trip's start, since the clocks then disagree. |
+| `trip.periods_outside(allowed, delivered, gap, picked_up)` | Lists the periods that were too cold, too warm, missed, or unrecorded because the trip started after pickup or its readings ended before delivery. Both limits are allowed. If `gap` is given, periods that are close together are joined. It fails with `DeliveredBeforeStart` if `delivered` is before the trip's start, since the clocks then disagree, and otherwise with `PickedUpAfterDelivery` if `picked_up` is after `delivered`. |
+
+**Give `picked_up` whenever you know it.** Without it, the list says nothing of the time before the trip's start, so a trip that started over on the road can be called fine. A pickup after the start hides no readings.
 
 demo/main.stet logs a whole round, and builds with `stet build demo/main.stet -o tmp/demo`.
 
@@ -193,11 +198,11 @@ proved.stet and proved_stores.stet state the rules that span several calls, in t
 - A trip within `max_readings` comes back whole, and one over it is refused, never shortened. Unpacking never holds more readings than that, even from damaged bytes, and gives at most 512 for each byte.
 
 ### Listing the periods
-- Listing is refused exactly when the delivery is before the start, so such a trip is never called fine.
-- The list is empty exactly when the trip's readings last until delivery, and all of them were measured and within the range.
+- Listing is refused exactly when the delivery is before the start or before the pickup, so such a trip is never called fine. If it's before both, the failure is `DeliveredBeforeStart`.
+- The list is empty exactly when the trip had started by the pickup, if that's given, its readings last until delivery, and all of them were measured and within the range.
 - Whatever the gap, a reading that's too cold is in a too-cold period, one that's too warm is in a too-warm period, and a missed one is in a period that counts it. That includes readings after delivery.
 - A reading within the range is in no period, or in a joined period that counts it.
-- If the readings end before delivery, the time from there to delivery is listed as unrecorded. That period comes last, and has no readings and no temperature.
+- If the pickup is before the start, the list begins with that time as unrecorded. If the readings end before delivery, it ends with that time as unrecorded. Those periods have no readings and no temperature.
 - Periods are in order and don't overlap. Each of the other kinds begins and ends with a reading of its kind, and has its readings' times, their worst temperature, and exact counts of those within the range and those missed.
 - Two too-warm periods, or two too-cold ones, are joined exactly when the readings between them last no longer than the gap, and are all missed or within the range. Nothing else is joined. With no gap, or one shorter than the interval, each period is a whole unbroken stretch of readings of its kind.
 

@@ -34,3 +34,4 @@ pub type JoiningGap = trip.JoiningGap
 pub type Period = trip.Period
 pub type Concern = trip.Concern
 pub type DeliveredBeforeStart = trip.DeliveredBeforeStart
+pub type PickedUpAfterDelivery = trip.PickedUpAfterDelivery

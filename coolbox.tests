@@ -29,4 +29,8 @@ test "failures say what went wrong" {
   expect "{early}"
     == "the clocks disagree: the delivery at 1970-01-01T00:00:00.000Z"
       + " is before the trip's start at 1970-01-01T00:15:00.000Z"
+
+  late = PickedUpAfterDelivery { picked_up: Moment.epoch() + 15m, delivered: Moment.epoch() }
+  expect "{late}"
+    == "the pickup at 1970-01-01T00:15:00.000Z is after the delivery at 1970-01-01T00:00:00.000Z"
 }

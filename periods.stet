@@ -8,7 +8,8 @@ pub data AllowedRange { low: Temperature, high: Temperature } where low <= high
 // The longest time between two too-warm periods, or two too-cold ones, that are listed as one.
 pub type JoiningGap = Duration where it >= 0s
 
-// `unrecorded` is the time from the end of the readings to delivery, as when the memory filled up.
+// `unrecorded` is the time from pickup to the trip's start, as when the logger started over, or
+// from the end of the readings to delivery, as when the memory filled up.
 pub type Concern = too_cold | too_warm | missed | unrecorded
 
 // A period runs from `start` up to `end`, and its readings are
@@ -35,8 +36,17 @@ DeliveredBeforeStart is Shown {
   }
 }
 
+pub data PickedUpAfterDelivery { picked_up: Moment, delivered: Moment }
+
+PickedUpAfterDelivery is Shown {
+  fn text(self) -> Text {
+    "the pickup at {@picked_up} is after the delivery at {@delivered}"
+  }
+}
+
 // Lists the periods that were too cold, too warm or not measured, in order. No reading is ever
-// guessed, so the list is empty only if the whole trip was measured and within the range.
+// guessed, so the list is empty only if the whole trip was measured and within the range. Give both
+// moments by the lab's clock. Without `picked_up`, nothing is known of the time before the start.
 //
 // Too-warm periods that are at most `gap` apart are listed as one, and so are too-cold ones.
 // They're never joined across a period of the opposite kind, since that would hide it.
@@ -46,11 +56,13 @@ pub fn Trip.periods_outside(
   delivered: Moment,
   gap: JoiningGap = 0s,
   picked_up: Moment? = none,
-) -> List<Period> fails DeliveredBeforeStart {
-  claim terminates
-  claim fails == (delivered < @schedule.start)
-
+) -> List<Period> fails DeliveredBeforeStart | PickedUpAfterDelivery {
   spec in_gap = @intervals_in(gap)
+  spec since = picked_up else @schedule.start
+
+  claim terminates
+  claim (fails DeliveredBeforeStart { .. }) == (delivered < @schedule.start)
+  claim (fails PickedUpAfterDelivery { .. }) == (@schedule.start <= delivered < since)
 
   // Every reading that's missed or out of range is in a period.
   claim if succeeds {
@@ -59,16 +71,18 @@ pub fn Trip.periods_outside(
     }
   }
 
-  // A trip is called fine exactly when it had started by delivery, was measured up to then, and was
-  // always within the range.
+  // A trip is called fine exactly when it had started by pickup, was measured up to delivery, and
+  // was always within the range.
   claim (succeeds and result.is_empty())
     == ((every reading in @readings { is_fine(reading, allowed) })
-      and @schedule.start <= delivered <= @schedule.time_of(@readings.size))
+      and @schedule.start <= since <= delivered <= @schedule.time_of(@readings.size))
 
   // Each period tells the truth, and they're in order and don't overlap.
   claim if succeeds {
     every period in result {
-      @is_true_period(period, allowed, in_gap) or @is_true_ending(period, delivered)
+      @is_true_period(period, allowed, in_gap)
+        or @is_true_beginning(period, since)
+        or @is_true_ending(period, delivered)
     }
   }
 
@@ -88,18 +102,26 @@ pub fn Trip.periods_outside(
     }
   }
 
-  // If the readings end before delivery, the list says so once, at its end.
+  // If the trip starts after pickup, the list says so once, at its beginning. If the readings end
+  // before delivery, it says so once, at its end.
   claim if succeeds {
-    every at in 0..result.size - 1 { result[at].concern != :unrecorded }
+    every at in Int(since < @schedule.start)..result.size - 1 { result[at].concern != :unrecorded }
   }
 
-  claim if @schedule.time_of(@readings.size) < delivered {
-    succeeds and result.last() is some(last) and @is_true_ending(last, delivered)
+  claim if succeeds and since < @schedule.start {
+    result.first() is some(first) and @is_true_beginning(first, since)
+  }
+
+  claim if succeeds and @schedule.time_of(@readings.size) < delivered {
+    result.last() is some(last) and @is_true_ending(last, delivered)
   }
 
   if delivered < @schedule.start {
     fail DeliveredBeforeStart { delivered, start: @schedule.start }
   }
+
+  pickup = picked_up else @schedule.start
+  if pickup > delivered { fail PickedUpAfterDelivery { picked_up: pickup, delivered } }
 
   // The gap is measured in readings, because their times stop at the end of the clock.
   max_between = gap / @schedule.interval
@@ -130,21 +152,23 @@ pub fn Trip.periods_outside(
     }
   }
 
-  start = @schedule.time_of(index)
-  if start < delivered {
-    periods.push(Period {
-      concern: :unrecorded,
-      start,
-      end: delivered,
-      first: index,
-      count: 0,
-      worst: none,
-      within_range: 0,
-      missed: 0,
-    })
-  }
-
+  if pickup < @schedule.start { periods.insert(0, unrecorded(pickup, @schedule.start, 0)) }
+  ended = @schedule.time_of(index)
+  if ended < delivered { periods.push(unrecorded(ended, delivered, index)) }
   periods
+}
+
+fn unrecorded(start: Moment, end: Moment, first: Size) -> Period {
+  Period {
+    concern: :unrecorded,
+    start,
+    end,
+    first,
+    count: 0,
+    worst: none,
+    within_range: 0,
+    missed: 0,
+  }
 }
 
 fn concern_of(reading: Reading, allowed: AllowedRange) -> Concern? {
@@ -347,14 +371,25 @@ spec fn Trip.is_worst(self, worst: Temperature?, concern: Concern, first: Int, n
     }
 }
 
+spec fn Trip.is_true_beginning(self, period: Period, picked_up: Moment) -> Bool {
+  period.is_unrecorded()
+    and period.start == picked_up
+    and period.end == @schedule.start
+    and period.first == 0
+}
+
 spec fn Trip.is_true_ending(self, period: Period, delivered: Moment) -> Bool {
-  period.concern == :unrecorded
+  period.is_unrecorded()
     and period.start == @schedule.time_of(@readings.size)
-    and period.start < period.end
     and period.end == delivered
     and period.first == @readings.size
-    and period.count == 0
-    and period.worst is none
-    and period.within_range == 0
-    and period.missed == 0
+}
+
+spec fn Period.is_unrecorded(self) -> Bool {
+  @concern == :unrecorded
+    and @start < @end
+    and @count == 0
+    and @worst is none
+    and @within_range == 0
+    and @missed == 0
 }

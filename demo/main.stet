@@ -48,8 +48,11 @@ fn describe(period: Period) -> Text {
 }
 
 fn main() {
-  start = time.parse("2027-01-07T08:00:00Z") else panic("the time is valid")
-  schedule = Schedule { start, interval: 10s }
+  // These stand in for the lab's clock.
+  picked_up = time.parse("2027-01-07T08:00:00Z") else panic("the time is valid")
+  delivered = picked_up + 8h
+
+  schedule = Schedule { start: picked_up, interval: 10s }
   var recorder = Recorder(4096, schedule)
   var sensors = Sensors { celsius: 4.5, rng: random.new(1) }
 
@@ -72,7 +75,8 @@ fn main() {
   packed = recorder.pack()
   trip = Trip.unpack(packed)
   Console.print("Delivered with {trip.readings.size} readings in {packed.size} bytes.")
-  for period in trip.periods_outside(AllowedRange { low: 20, high: 80 }, delivered: start + 8h) {
+  allowed = AllowedRange { low: 20, high: 80 }
+  for period in trip.periods_outside(allowed, delivered, picked_up: picked_up) {
     Console.print(describe(period))
   }
 }

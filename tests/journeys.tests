@@ -1,6 +1,9 @@
 // Lists of periods for a journey that doesn't begin and end just when the readings do.
 
-import ../coolbox { AllowedRange, Concern, Period, Reading, Schedule, Temperature, Trip }
+import ../coolbox {
+  AllowedRange, Concern, DeliveredBeforeStart, Period, PickedUpAfterDelivery, Reading, Schedule,
+  Temperature, Trip,
+}
 import ./rounds { at }
 import ./samples { measured }
 
@@ -41,6 +44,20 @@ test "a pickup from the start on adds no period" {
   for picked_up in [at(9, 0), at(9, 30), at(10, 0)] {
     expect trip.periods_outside(chilled, at(10, 0), picked_up: picked_up) == []
   }
+}
+
+test "a pickup after the delivery is refused, unless the delivery is refused first" {
+  trip = calm_hour_from_nine()
+  expect trip.periods_outside(
+    chilled,
+    at(10, 0),
+    picked_up: at(10, 0, 1),
+  ) fails PickedUpAfterDelivery { picked_up: at(10, 0, 1), delivered: at(10, 0) }
+  expect trip.periods_outside(
+    chilled,
+    at(8, 59),
+    picked_up: each(at(8, 0), at(9, 30)),
+  ) fails DeliveredBeforeStart { .. }
 }
 
 test "a later pickup hides no readings, and no unrecorded time" {
