@@ -47,6 +47,10 @@ fn describe(period: Period) -> Text {
   "{clock(period.start)} to {clock(period.end)}  {what}{worst}"
 }
 
+fn log(edit recorder: Recorder, reading: Reading, taken: Moment) fails Full {
+  recorder.record_at(reading, taken) catch TooEarly {}
+}
+
 fn main() {
   // These stand in for the lab's clock.
   picked_up = time.parse("2027-01-07T08:00:00Z") else panic("the time is valid")
@@ -64,11 +68,8 @@ fn main() {
 
     // Stands in for the logger's clock. It wakes a little after each due time.
     taken = schedule.time_of(index) + 300ms
-    recorder.record_at(sensors.read(index), taken) catch refusal {
-      match refusal {
-        TooEarly {} => continue
-        Full {} => break  // The rest of the trip would be listed as not recorded.
-      }
+    log(edit recorder, sensors.read(index), taken) catch Full {
+      break  // The rest of the trip would be listed as not recorded.
     }
   }
 

@@ -15,3 +15,21 @@ test "the long stop and the loose plug are reported, and the short stops aren't"
 
     """
 }
+
+const every_minute = Schedule { start: Moment.from_seconds(1_800_000_000), interval: 1m }
+
+test "a reading that's refused as too early is reported with its temperature" {
+  var stdout = FakeStdout.new(), recorder = Recorder(4096, every_minute)
+  with Console = edit stdout {
+    log(edit recorder, :measured(Measurement { temperature: 45 }), every_minute.start)
+    log(edit recorder, :measured(Measurement { temperature: 250 }), every_minute.start + 20s)
+    log(edit recorder, :missed, every_minute.start + 25s)
+  }
+
+  expect recorder.count == 1
+  expect stdout.out.utf8_lossy() == """
+    08:00:20  refused as too early: 25.0 °C
+    08:00:25  refused as too early: no temperature
+
+    """
+}

@@ -1,5 +1,6 @@
 #!/bin/sh
 # Adds the package to an empty project, as a user would, and runs README.md's examples there.
+# Then it tests README.md's loggers, since callers copy them.
 set -eu
 
 package=$PWD
@@ -27,3 +28,41 @@ for number in 1 2 3; do
   stet build src/main.stet --dev -o example
   ./example | diff expected.txt -
 done
+
+# The first example's second reading is too early.
+block text 1 | grep 'too early.* 4\.6 °C'
+
+block stet 3 >src/main.stet
+cat >src/main.tests <<'END'
+import lab/coolbox { AllowedRange, Concern, Temperature, Trip }
+import system { FakeStdout }
+
+with Console = FakeStdout.new()
+
+const eight = Moment.from_seconds(1_800_000_000)
+
+fn measured(temperature: Temperature) -> Reading { :measured(Measurement { temperature }) }
+
+fn blank(size: Int) -> Eeprom { Eeprom { bytes: List.filled(size, u8(255)) } }
+
+fn printed() -> List<Text> { Console.out.utf8_lossy().lines().map(line => "{line}") }
+
+test "a warm hour is reported, and the trip isn't fine, after the clock goes back an hour" {
+  var eeprom = blank(Recorder.store_size(memory_size)), recorder = power_up(eeprom, eight)
+  for (from, temperature) in [(eight, i16(45)), (eight, i16(250)), (eight + 1h, i16(45))] {
+    for minute in 0..60 {
+      log(edit recorder, edit eeprom, measured(temperature), from + 1m * minute)
+    }
+  }
+
+  expect printed().size == 61
+  expect printed()[1..].all(line => line.contains("too early") and line.ends_with(" 25.0 °C"))
+
+  trip = Trip.unpack(power_up(eeprom, eight + 2h).pack())
+  expect trip.readings == List.filled(120, measured(45))
+  periods = trip.periods_outside(AllowedRange { low: 20, high: 80 }, eight + 3h, picked_up: eight)
+  expect periods.map(period => (period.concern, period.start, period.end))
+    == [(Concern.unrecorded, eight + 2h, eight + 3h)]
+}
+END
+stet test
