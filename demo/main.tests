@@ -33,3 +33,21 @@ test "a reading that's refused as too early is reported with its temperature" {
 
     """
 }
+
+type Offers = List<(Temperature, i8)> where it.size <= 40
+
+test "whatever the clock does, each reading is either kept or reported" (offers: Offers) {
+  var recorder = Recorder(4096, every_minute), now = every_minute.start
+  for (temperature, seconds) in offers {
+    now += 1s * seconds
+    reading = Reading.measured(Measurement { temperature })
+    var stdout = FakeStdout.new()
+    count = recorder.count
+    with Console = edit stdout { log(edit recorder, reading, now) }
+    if recorder.count > count {
+      expect Trip.unpack(recorder.pack()).readings.last() == reading and stdout.out.is_empty()
+    } else {
+      expect stdout.out.ends_with(" {degrees(temperature)}\n")
+    }
+  }
+}

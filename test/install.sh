@@ -64,5 +64,25 @@ test "a warm hour is reported, and the trip isn't fine, after the clock goes bac
   expect periods.map(period => (period.concern, period.start, period.end))
     == [(Concern.unrecorded, eight + 2h, eight + 3h)]
 }
+
+type Offers = List<(Temperature, i8)> where it.size <= 40
+
+test "whatever the clock does, each reading is either saved or reported" (offers: Offers) {
+  var eeprom = blank(Recorder.store_size(memory_size)), recorder = power_up(eeprom, eight)
+  var now = eight
+  for (temperature, seconds) in offers {
+    now += 1s * seconds
+    count = recorder.count
+    Console.out.clear()
+    log(edit recorder, edit eeprom, measured(temperature), now)
+    if recorder.count > count {
+      expect Trip.unpack(power_up(eeprom, now).pack()).readings.last() == measured(temperature)
+      expect Console.out.is_empty()
+    } else {
+      (sign, tenths) = (if temperature < 0 { "-" } else { "" }, Int(temperature).abs())
+      expect Console.out.ends_with(" {sign}{tenths / 10}.{tenths % 10} °C\n")
+    }
+  }
+}
 END
 stet test
