@@ -30,6 +30,7 @@ Should two too-warm periods be joined if a too-cold one lies between them, or th
 - The promise never rises, and each reading that's recorded, measured or missed, lowers it by one at most.
 - A reading with a moment belongs to the nearest due time, or to the earlier one if it's exactly halfway. Skipped due times are recorded just as if the caller had recorded them as missed, and those that fit stay even if the reading is then refused as full.
 - A reading is too early if its due time is already recorded, even as missed, or if it was taken half an interval or more before the start. That changes nothing. A memory that's already full refuses as full, whatever the moment.
+- README.md's loggers and the demo report each reading that's refused as too early, with its temperature. A missed one is reported as having none.
 - A reading stands for the time from when it's due until the next is. So a period ends when the first reading after it is due.
 - Two too-warm periods are listed as one if the time from the end of the first to the start of the second is at most the joining gap, and no reading between them is too cold. So are two too-cold periods, if none between them is too warm. A period can have any number of parts.
 - A joined period takes the place of its parts and of the missed periods between them. Its readings are all those from the first part's start to the last part's end, and its worst temperature is the worst of its parts.

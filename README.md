@@ -7,6 +7,11 @@ Add this folder to your project with `stet add FOLDER lab/coolbox`.
 ```stet
 import lab/coolbox { AllowedRange, Full, Measurement, Reading, Recorder, Schedule, TooEarly, Trip }
 
+fn degrees(reading: Reading) -> Text {
+  :measured(now) = reading else return "no temperature"
+  "{(F64(now.temperature) / 10.0).to_fixed(1)} °C"
+}
+
 fn main() {
   // On the road. Temperatures are in tenths of a degree Celsius.
   start = Moment.from_seconds(1_800_000_000)
@@ -21,8 +26,9 @@ fn main() {
   for (reading, taken) in readings {
     recorder.record_at(reading, taken) catch refusal {
       match refusal {
-        TooEarly {} => continue  // Nothing has changed, and recording can go on.
-        Full {} => break         // Pack what it has. The rest is listed as unrecorded.
+        // Recording can go on, but someone has to be told, since the trip won't show this reading.
+        TooEarly {} => Console.print("refused as too early at {taken}: {degrees(reading)}")
+        Full {} => break  // Pack what it has. The rest is listed as unrecorded.
       }
     }
   }
@@ -39,6 +45,7 @@ fn main() {
 }
 ```
 ```text
+refused as too early at 2027-01-15T08:00:10.000Z: 4.6 °C
 19 more hours are guaranteed
 unrecorded from 2027-01-15T07:55:00.000Z to 2027-01-15T08:00:00.000Z
 missed from 2027-01-15T08:01:00.000Z to 2027-01-15T08:30:00.000Z
@@ -120,10 +127,19 @@ fn power_up(eeprom: Eeprom, now: Moment) -> Recorder {
   }
 }
 
+fn degrees(reading: Reading) -> Text {
+  :measured(now) = reading else return "no temperature"
+  "{(F64(now.temperature) / 10.0).to_fixed(1)} °C"
+}
+
 fn log(edit recorder: Recorder, edit eeprom: Eeprom, reading: Reading, now: Moment) {
   recorder.record_at(reading, now) catch refusal {
     match refusal {
-      TooEarly {} => return
+      TooEarly {} => {
+        // Someone has to be told, since the trip won't show this reading.
+        Console.print("refused as too early at {now}: {degrees(reading)}")
+        return
+      }
       Full {} => Console.print("the memory is full")  // Save the missed readings that fitted.
     }
   }
@@ -161,11 +177,12 @@ starting a trip
 codec/store_layout.stet describes the store, and codec/saving.stet the order of the writes.
 
 ## If a clock is wrong
-A delivery before the start is the only error of a clock that the input shows, so the others are believed.
+**Give both `picked_up` and `delivered` by the lab's clock.** Then a trip is called fine only if its readings last as long as the journey did, whatever the logger's clock said. A delivery before the start is refused, and any other error of that clock is believed.
 
-- If the logger's clock is ahead of the lab's by no more than the trip took, that much unrecorded time at the end can go unlisted. Giving `delivered` by the logger's own clock avoids that.
+- If the logger's clock is ahead of the lab's or behind it, the readings are listed at the wrong times, and unrecorded time can be listed at the wrong end. Readings from before pickup or after delivery can then pass for part of the journey, and hide that much unrecorded time.
+- Without `picked_up`, a clock that's ahead can hide that much unrecorded time at the end, even if the logger started at pickup.
 - A clock that jumps forward is believed. The time that it skipped is recorded as missed readings, which can fill the memory.
-- After a clock jumps back, readings are refused as too early until it catches up. A refused reading isn't kept, however warm it was.
+- After a clock jumps back, readings are refused as too early until it catches up. **A refused reading isn't kept, however warm it was,** so report each one with its temperature, as the loggers above do.
 
 ## How much fits
 Repeats are coded as runs, and changes with adaptive Rice codes, with separate statistics for an open and a closed lid. A shock is stored as plain values, so no reading uses up more than 28 bits. codec/layout.stet describes the format.
@@ -242,4 +259,4 @@ No reading and no bytes can make the package panic, short of running out of memo
 - Resuming records each reading again, so its time grows with their number, by about a second for each megabyte of the calmest trip. test/resume_time.stet resumes the two million that 4,096 bytes can hold, and allows a second.
 - The time that listing takes is only tested. test/joining_time.stet lists a million readings with a gap of a minute and of 100 years, and allows a second for each.
 - A memory under 22 bytes, an interval that isn't positive, a negative gap, or a range whose low limit is above its high one is a caller's mistake, and panics where the value is made.
-- test/install.sh adds the package to an empty project, expects no warning about a loop or a panic, and runs the three examples above. test/server_warning.sh expects the warning about `max_readings`.
+- test/install.sh adds the package to an empty project, expects no warning about a loop or a panic, and runs the three examples above. It also gives the saving logger generated steps of its clock, and expects each reading to be saved or reported. test/server_warning.sh expects the warning about `max_readings`.

@@ -48,7 +48,11 @@ fn describe(period: Period) -> Text {
 }
 
 fn log(edit recorder: Recorder, reading: Reading, taken: Moment) fails Full {
-  recorder.record_at(reading, taken) catch TooEarly {}
+  recorder.record_at(reading, taken) catch TooEarly {
+    // The trip won't show this reading, however warm it was.
+    what = if reading is :measured(now) { degrees(now.temperature) } else { "no temperature" }
+    Console.print("{clock(taken)}  refused as too early: {what}")
+  }
 }
 
 fn main() {
