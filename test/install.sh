@@ -32,6 +32,15 @@ done
 # The first example's second reading is too early.
 block text 1 | grep 'too early.* 4\.6 °C'
 
+# The saving logger prints the same on any EEPROM that's large enough. Its store has 4,140 bytes.
+block text 3 >expected.txt
+for size in 4140 4141 8192; do
+  block stet 3 | sed "s/List.filled(.*, u8(255))/List.filled($size, u8(255))/" >src/main.stet
+  grep -q "List.filled($size, " src/main.stet
+  stet build src/main.stet --dev -o example
+  ./example | diff expected.txt -
+done
+
 block stet 3 >src/main.stet
 cat >src/main.tests <<'END'
 import lab/coolbox { AllowedRange, Concern, Temperature, Trip }
