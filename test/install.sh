@@ -93,5 +93,29 @@ test "whatever the clock does, each reading is either saved or reported" (offers
     }
   }
 }
+
+// Each turn has the minutes since the one before, and whether the power went in that time.
+type Turns = List<(u8, Bool)> where it.size <= 12
+
+test "the power coming back loses nothing, whatever the EEPROM has after the store" (
+  rest: List<u8>,
+  turns: Turns,
+) {
+  var eeprom = Eeprom { bytes: blank(Recorder.store_size(memory_size)).bytes + rest }
+  var recorder = power_up(eeprom, eight), now = eight
+  log(edit recorder, edit eeprom, measured(45), now)
+  for (minutes, lost_power) in turns {
+    now += 1m + 1m * minutes
+    if lost_power {
+      packed = recorder.pack()
+      recorder = power_up(eeprom, now)
+      expect recorder.pack() == packed
+    }
+
+    log(edit recorder, edit eeprom, measured(i16(minutes)), now)
+  }
+
+  expect printed() == ["starting a trip"] and eeprom.bytes.ends_with(rest)
+}
 END
 stet test
