@@ -42,6 +42,7 @@ Should two too-warm periods be joined if a too-cold one lies between them, or th
 - No other error of a clock is guessed at. A clock that jumps forward is believed.
 - A damaged trip is refused whole, and so is one with extra bytes after it. Nothing is salvaged.
 - A recorder is resumed from its store, and never from packed bytes. A store is at most 64 bytes larger than the memory.
+- README.md's saving logger works as shown on any EEPROM that's large enough, and leaves the bytes after the store alone.
 - A recorder can be saved at any time. That changes neither the trip, the promise nor the packed bytes, and never allocates. Resuming allocates only the recorder's memory.
 - A save writes at most 100 bytes, plus four for each reading, measured or missed, since the last finished save.
 - After a cut, resuming gives the trip of the last finished save or of an interrupted one, and later cuts never lose what it gave. A write that fails with the power on interrupts its save just as a cut does, and the next save that finishes holds everything.

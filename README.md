@@ -116,7 +116,8 @@ data WriteFailed {}
 fn Eeprom.write(edit self, at: Size, byte: u8) fails WriteFailed { @bytes[at] = byte }
 
 fn power_up(eeprom: Eeprom, now: Moment) -> Recorder {
-  Recorder.resume(eeprom.bytes) catch refusal {
+  // The store is only the first part of the EEPROM, and any more bytes would be refused as damage.
+  Recorder.resume(eeprom.bytes[..Recorder.store_size(memory_size)]) catch refusal {
     match refusal {
       NoTrip {} => Console.print("starting a trip")
       // Someone has to be told, since the new trip says nothing of the time before it.
@@ -151,7 +152,7 @@ fn log(edit recorder: Recorder, edit eeprom: Eeprom, reading: Reading, now: Mome
 
 fn main() {
   start = Moment.from_seconds(1_800_000_000)
-  var eeprom = Eeprom { bytes: List.filled(Recorder.store_size(memory_size), u8(255)) }
+  var eeprom = Eeprom { bytes: List.filled(8192, u8(255)) }
   var recorder = power_up(eeprom, start)
   for minute in 0..20 {
     log(edit recorder, edit eeprom, :measured(Measurement { temperature: 45 }), start + 1m * minute)
@@ -172,7 +173,7 @@ starting a trip
 - A save writes at most 100 bytes, plus four for each reading since the last finished save. After one calm reading it's usually 41. Those are the same 41 bytes each time, so the EEPROM's endurance has to allow a write for each save.
 - A recorder keeps to one store, since it writes only what's new and never reads it back. Once a store has been resumed from, only the resumed recorder may save to it.
 - A store goes on giving its trip after delivery. To begin the next, make a new recorder and save it.
-- If the EEPROM is larger than the store, give `resume` only the first `store_size` bytes.
+- The EEPROM needs at least `store_size` bytes. Give `resume` just those, as `power_up` does, since it refuses an extended store.
 
 codec/store_layout.stet describes the store, and codec/saving.stet the order of the writes.
 
@@ -259,4 +260,4 @@ No reading and no bytes can make the package panic, short of running out of memo
 - Resuming records each reading again, so its time grows with their number, by about a second for each megabyte of the calmest trip. test/resume_time.stet resumes the two million that 4,096 bytes can hold, and allows a second.
 - The time that listing takes is only tested. test/joining_time.stet lists a million readings with a gap of a minute and of 100 years, and allows a second for each.
 - A memory under 22 bytes, an interval that isn't positive, a negative gap, or a range whose low limit is above its high one is a caller's mistake, and panics where the value is made.
-- test/install.sh adds the package to an empty project, expects no warning about a loop or a panic, and runs the three examples above. It also gives the saving logger generated steps of its clock, and expects each reading to be saved or reported. test/server_warning.sh expects the warning about `max_readings`.
+- test/install.sh adds the package to an empty project, expects no warning about a loop or a panic, and runs the three examples above. It also gives the saving logger generated steps of its clock, and expects each reading to be saved or reported. On larger EEPROMs, it expects that logger to resume the same trip. test/server_warning.sh expects the warning about `max_readings`.
