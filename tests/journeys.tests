@@ -81,3 +81,52 @@ test "the time before the start is never joined" {
   expect trip_from(at(9, 0), []).periods_outside(chilled, at(9, 10), gap: 1h, picked_up: at(8, 0))
     == [unrecorded(at(8, 0), at(9, 0)), unrecorded(at(9, 0), at(9, 10))]
 }
+
+test "warmth on the counter isn't joined to warmth on the road" {
+  var readings = List.filled(122, measured(45)) + List.filled(28, measured(220))
+  readings[115] = measured(81)
+  trip = trip_from(at(8, 0), readings)
+  expect outline(trip.periods_outside(chilled, at(10, 0), gap: 10m))
+    == [(:too_warm, at(9, 55), at(9, 56), 81), (:too_warm, at(10, 2), at(10, 30), 220)]
+
+  later = trip.periods_outside(chilled, at(10, 30), gap: 10m)
+  expect outline(later) == [(:too_warm, at(9, 55), at(10, 30), 220)]
+  expect later[0].count == 35 and later[0].within_range == 6
+}
+
+test "an unbroken stretch is split at the first reading that's due from delivery on" {
+  gap = each(0s, 1h)
+  warming = trip_from(at(8, 0), [measured(81), measured(82), measured(220), measured(225)])
+  expect outline(warming.periods_outside(chilled, each(at(8, 1, 1), at(8, 2)), gap))
+    == [(:too_warm, at(8, 0), at(8, 2), 82), (:too_warm, at(8, 2), at(8, 4), 225)]
+  expect outline(warming.periods_outside(chilled, at(8, 2, 1), gap))
+    == [(:too_warm, at(8, 0), at(8, 3), 220), (:too_warm, at(8, 3), at(8, 4), 225)]
+
+  silent = trip_from(at(8, 0), List.filled(4, Reading.missed))
+  expect outline(silent.periods_outside(chilled, at(8, 2), gap))
+    == [(:missed, at(8, 0), at(8, 2), none), (:missed, at(8, 2), at(8, 4), none)]
+}
+
+test "nothing is joined across the pickup or the delivery" {
+  on_the_road = [measured(70), measured(81), measured(80), measured(83)]
+  trip = trip_from(at(8, 0), [measured(150), :missed] + on_the_road + [:missed, measured(220)])
+  periods = trip.periods_outside(chilled, at(8, 6), gap: 1h, picked_up: at(8, 2))
+  expect outline(periods) == [
+    (:too_warm, at(8, 0), at(8, 1), 150),
+    (:missed, at(8, 1), at(8, 2), none),
+    (:too_warm, at(8, 3), at(8, 6), 83),
+    (:missed, at(8, 6), at(8, 7), none),
+    (:too_warm, at(8, 7), at(8, 8), 220),
+  ]
+
+  expect periods[2].count == 3 and periods[2].within_range == 1
+}
+
+test "readings outside the journey are still joined among themselves" {
+  hovering = trip_from(at(8, 0), List.filled_by(12, index => measured(i16(19 + index % 2))))
+  expect outline(hovering.periods_outside(chilled, at(8, 8), gap: 1h, picked_up: at(8, 4))) == [
+    (:too_cold, at(8, 0), at(8, 3), 19),
+    (:too_cold, at(8, 4), at(8, 7), 19),
+    (:too_cold, at(8, 8), at(8, 11), 19),
+  ]
+}
