@@ -188,14 +188,14 @@ spec fn was_fine_at(trip: Trip, allowed: AllowedRange, moment: Moment) -> Bool {
     and allowed.low <= now.temperature <= allowed.high
 }
 
-// Whether the trip can be listed, and the moment is from its pickup or its start, up to delivery.
+spec fn can_be_listed(trip: Trip, picked_up: Moment?, delivered: Moment) -> Bool {
+  trip.schedule.start <= delivered and (picked_up else delivered) <= delivered
+}
+
+// Whether the moment is before delivery, and from the pickup or the trip's start on.
 spec fn is_on_the_way(trip: Trip, picked_up: Moment?, delivered: Moment, moment: Moment) -> Bool {
   start = trip.schedule.start
-  pickup = picked_up else start
-  start <= delivered
-    and pickup <= delivered
-    and (start <= moment or pickup <= moment)
-    and moment < delivered
+  (start <= moment or (picked_up else start) <= moment) and moment < delivered
 }
 
 // Take any moment on the way. If nothing is joined, it's in a listed period unless it has a reading
@@ -208,6 +208,7 @@ pub proof fn every_moment_is_accounted_for(
   short_gap: JoiningGap,
   moment: Moment,
 ) {
+  require can_be_listed(trip, picked_up, delivered)
   require is_on_the_way(trip, picked_up, delivered, moment), short_gap < trip.schedule.interval
 
   spec was_fine = was_fine_at(trip, allowed, moment)
@@ -231,6 +232,7 @@ pub proof fn joining_hides_nothing(
   gap: JoiningGap,
   moment: Moment,
 ) {
+  require can_be_listed(trip, picked_up, delivered)
   require is_on_the_way(trip, picked_up, delivered, moment)
 
   spec was_fine = was_fine_at(trip, allowed, moment)
@@ -251,5 +253,47 @@ pub proof fn joining_hides_nothing(
         some(:measured(_)) => period.within_range > 0
       }
     }
+  }
+}
+
+// Nothing from the counter, or from before pickup, is blamed on the road: all of a period's
+// readings were due on the side of each handover on which it starts.
+pub proof fn no_period_spans_a_handover(
+  trip: Trip,
+  allowed: AllowedRange,
+  picked_up: Moment?,
+  delivered: Moment,
+  gap: JoiningGap,
+) {
+  require can_be_listed(trip, picked_up, delivered)
+
+  claim every period in trip.periods_outside(allowed, delivered, gap, picked_up) {
+    every index in period.first..period.first + period.count {
+      due = trip.schedule.time_of(index)
+      (due < delivered) == (period.start < delivered)
+        and if picked_up is some(pickup) { (due < pickup) == (period.start < pickup) }
+    }
+  }
+}
+
+// Two trips that differ only in the readings that were due from delivery on, or in how many of
+// those there are, begin with the same periods, up to the last that starts before delivery.
+pub proof fn later_readings_change_nothing(
+  trip: Trip,
+  other: Trip,
+  allowed: AllowedRange,
+  picked_up: Moment?,
+  delivered: Moment,
+  gap: JoiningGap,
+) {
+  require can_be_listed(trip, picked_up, delivered), other.schedule == trip.schedule
+  require every index in 0..max(trip.readings.size, other.readings.size) {
+    trip.schedule.time_of(index) >= delivered
+      or trip.readings.get(index) == other.readings.get(index)
+  }
+
+  claim every at, period in trip.periods_outside(allowed, delivered, gap, picked_up) {
+    period.start >= delivered
+      or other.periods_outside(allowed, delivered, gap, picked_up).get(at) == period
   }
 }
