@@ -1,8 +1,5 @@
 # Notes
 
-## Open question
-Should two too-warm periods be joined if a too-cold one lies between them, or the other way round? The ticket on joining says that a joined period takes the place of everything between its parts. But then a box that froze would be listed only as too warm, with no count or temperature to show it, which goes against rule 5. So they aren't joined, however long the gap. Joining them would need a way for one period to report both kinds.
-
 ## Rules that must always hold
 1. Every reading that was accepted comes back exactly and in order, and a missed one comes back as missed.
 2. If the logger promises me n more readings, it has room for the next n, however wild they are. A due time that was skipped counts as one.
@@ -20,6 +17,7 @@ Should two too-warm periods be joined if a too-cold one lies between them, or th
 14. The periods are in order and never overlap, and a too-warm or too-cold one begins and ends with a reading of its kind.
 15. Each period's counts of readings within the range, and of missed ones, are exact.
 16. A trip that's listed with its pickup is never called fine unless it was measured from pickup to delivery.
+17. Readings that are due from delivery on never change the periods before them.
 
 ## Other rules
 - A shock is either a blow or a leap in temperature: any change for which Rice codes would be no shorter than the plain values.
@@ -32,9 +30,10 @@ Should two too-warm periods be joined if a too-cold one lies between them, or th
 - A reading is too early if its due time is already recorded, even as missed, or if it was taken half an interval or more before the start. That changes nothing. A memory that's already full refuses as full, whatever the moment.
 - README.md's loggers and the demo report each reading that's refused as too early, with its temperature. A missed one is reported as having none.
 - A reading stands for the time from when it's due until the next is. So a period ends when the first reading after it is due.
-- Two too-warm periods are listed as one if the time from the end of the first to the start of the second is at most the joining gap, and no reading between them is too cold. So are two too-cold periods, if none between them is too warm. A period can have any number of parts.
+- Two too-warm periods are listed as one if the time from the end of the first to the start of the second is at most the joining gap, and neither a too-cold reading, the pickup nor the delivery is between them. So are two too-cold periods, with too warm in place of too cold. A period can have any number of parts.
 - A joined period takes the place of its parts and of the missed periods between them. Its readings are all those from the first part's start to the last part's end, and its worst temperature is the worst of its parts.
 - Missed periods aren't joined to each other, and unrecorded time is never joined. Missed readings split two warm periods unless the gap joins them.
+- No period has readings on both sides of the delivery, or of the pickup if that's given. A reading's side goes by its due time, and one that's due just then is after. So a period can end less than an interval after either moment.
 - The time between two periods is one interval for each reading between them, even beyond the end of the clock, where their listed times stop.
 - A negative joining gap is a caller's mistake.
 - A delivery before the start is refused, because the clocks disagree. One from the start on is believed, and hides no readings even if it's before their end.

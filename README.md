@@ -67,6 +67,8 @@ too_warm from 2027-01-15T08:30:00.000Z to 2027-01-15T08:31:00.000Z
 
 **Give `picked_up` whenever you know it.** Without it, the list says nothing of the time before the trip's start, so a trip that started over on the road can be called fine. A pickup after the start hides no readings.
 
+No period has readings on both sides of the delivery, or of the pickup if that's given, so warmth on the lab's counter isn't blamed on the road. A reading's side goes by its due time, and one that's due exactly then counts as after. Readings outside the journey are still listed.
+
 demo/main.stet logs a whole round, and builds with `stet build demo/main.stet -o tmp/demo`.
 
 ## Joining periods that are close together
@@ -99,6 +101,7 @@ too_warm from 08:01:00 to 08:07:00: 1 within the range and 2 missed, of 6
 
 - A joined period takes the place of its parts and of the missed periods between them, and has the worst temperature of its parts. Show its `within_range` and `missed`, or it will pass for unbroken time out of range. Every period has both counts.
 - **Warm periods are never joined across a cold one,** or cold ones across a warm one, since that would hide it.
+- Nothing is joined across the pickup or the delivery. Periods outside the journey are joined among themselves.
 - Missed periods aren't joined to each other, and unrecorded time is never joined.
 
 ## Through a power cut
@@ -222,7 +225,8 @@ proved.stet and proved_stores.stet state the rules that span several calls, in t
 - A reading within the range is in no period, or in a joined period that counts it.
 - If the pickup is before the start, the list begins with that time as unrecorded. If the readings end before delivery, it ends with that time as unrecorded. Those periods have no readings and no temperature.
 - Periods are in order and don't overlap. Each of the other kinds begins and ends with a reading of its kind, and has its readings' times, their worst temperature, and exact counts of those within the range and those missed.
-- Two too-warm periods, or two too-cold ones, are joined exactly when the readings between them last no longer than the gap, and are all missed or within the range. Nothing else is joined. With no gap, or one shorter than the interval, each period is a whole unbroken stretch of readings of its kind.
+- No period has readings that were due on both sides of the delivery, or of the pickup if that's given. Changing, adding or removing readings that are due from delivery on never changes a period that starts before it.
+- Two too-warm periods, or two too-cold ones, are joined exactly when they're on the same side of both pickup and delivery, and the readings between them last no longer than the gap, and are all missed or within the range. Nothing else is joined. With no gap, or one shorter than the interval, each period is an unbroken stretch of readings of its kind, which is split only at pickup and delivery.
 
 ### Saving and resuming
 These hold after any readings, cuts, failed writes and resumes, whatever a cut leaves in its byte.

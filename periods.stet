@@ -50,6 +50,9 @@ PickedUpAfterDelivery is Shown {
 //
 // Too-warm periods that are at most `gap` apart are listed as one, and so are too-cold ones.
 // They're never joined across a period of the opposite kind, since that would hide it.
+//
+// No period has readings on both sides of the pickup or of the delivery. A reading that's due just
+// then counts as after.
 pub fn Trip.periods_outside(
   self,
   allowed: AllowedRange,
@@ -59,10 +62,11 @@ pub fn Trip.periods_outside(
 ) -> List<Period> fails DeliveredBeforeStart | PickedUpAfterDelivery {
   spec in_gap = @intervals_in(gap)
   spec since = picked_up else @schedule.start
+  spec on_the_road = @journey(since, delivered)
 
   claim terminates
+  claim fails == (delivered < @schedule.start or delivered < since)
   claim (fails DeliveredBeforeStart { .. }) == (delivered < @schedule.start)
-  claim (fails PickedUpAfterDelivery { .. }) == (@schedule.start <= delivered < since)
 
   // Every reading that's missed or out of range is in a period.
   claim if succeeds {
@@ -80,16 +84,18 @@ pub fn Trip.periods_outside(
   // Each period tells the truth, and they're in order and don't overlap.
   claim if succeeds {
     every period in result {
-      @is_true_period(period, allowed, in_gap)
+      @is_true_period(period, allowed, in_gap, on_the_road)
         or @is_true_beginning(period, since)
         or @is_true_ending(period, delivered)
     }
   }
 
   claim if succeeds {
-    every at in 1..result.size {
-      result[at - 1].first + result[at - 1].count <= result[at].first
-        and result[at - 1].end <= result[at].start
+    every at, period in result {
+      every earlier in 0..at {
+        result[earlier].first + result[earlier].count <= period.first
+          and result[earlier].end <= period.start
+      }
     }
   }
 
@@ -125,11 +131,13 @@ pub fn Trip.periods_outside(
 
   // The gap is measured in readings, because their times stop at the end of the clock.
   max_between = gap / @schedule.interval
+  journey = @journey(pickup, delivered)
 
   var periods = List<Period>(), index = 0
   while index < @readings.size {
     invariant every period in periods {
-      @is_true_period(period, allowed, max_between) and period.first + period.count <= index
+      @is_true_period(period, allowed, max_between, journey)
+        and period.first + period.count <= index
     }
 
     // Nothing so far has been left out.
@@ -137,14 +145,15 @@ pub fn Trip.periods_outside(
       is_fine(@readings[earlier], allowed) or any period in periods { period.has(earlier) }
     }
 
-    // A period never starts in the middle of a stretch that has one concern.
+    // A period never starts in the middle of a stretch that has one concern, except at a handover.
     invariant index == 0
       or index == @readings.size
+      or journey.separates(index - 1, index)
       or not same_concern(@readings[index - 1], @readings[index], allowed)
     decreases @readings.size - index
 
     if concern_of(@readings[index], allowed) is some(concern) {
-      period = @period_from(index, concern, allowed, max_between)
+      period = @period_from(index, concern, allowed, max_between, journey)
       index += period.count
       periods.push(period)
     } else {
@@ -171,6 +180,33 @@ fn unrecorded(start: Moment, end: Moment, first: Size) -> Period {
   }
 }
 
+// The readings in `first..end` were due from pickup up to delivery. Those two are the handovers.
+data Journey { first: Size, end: Size }
+
+fn Trip.journey(self, picked_up: Moment, delivered: Moment) -> Journey {
+  Journey { first: @count_before(picked_up), end: @count_before(delivered) }
+}
+
+// How many of the readings were due before this moment.
+fn Trip.count_before(self, moment: Moment) -> Size {
+  claim result <= @readings.size
+  claim every index in 0..@readings.size { (index < result) == (@schedule.time_of(index) < moment) }
+
+  due = (moment - @schedule.start).micros().ceil_div(@schedule.interval.micros())
+  due.clamp(0, @readings.size)
+}
+
+// The first reading after this one that's beyond a handover, or else the end of the readings.
+fn Trip.next_handover(self, index: Size, journey: Journey) -> Size {
+  if index < journey.first {
+    journey.first
+  } else if index < journey.end {
+    journey.end
+  } else {
+    @readings.size
+  }
+}
+
 fn concern_of(reading: Reading, allowed: AllowedRange) -> Concern? {
   match reading {
     :missed => :missed
@@ -180,30 +216,36 @@ fn concern_of(reading: Reading, allowed: AllowedRange) -> Concern? {
   }
 }
 
-// The period that begins at `first`, and lasts for as long as it has another reading to take in.
+// The period that begins at `first`, and lasts for as long as it has another reading to take in
+// before the next handover.
 fn Trip.period_from(
   self,
   first: Size,
   concern: Concern,
   allowed: AllowedRange,
   max_between: Int,
+  journey: Journey,
 ) -> Period {
   require first < @readings.size, max_between >= 0
+  proved require journey.first <= journey.end <= @readings.size
   proved require shows(@readings[first], concern, allowed)
-  proved require first == 0 or not shows(@readings[first - 1], concern, allowed)
+  proved require first == 0
+    or journey.separates(first - 1, first)
+    or not shows(@readings[first - 1], concern, allowed)
 
   // This is why the caller's loop ends. `stet add` only uses claims that are quick to prove, so it
   // stands apart from the one below, and `next` starts after `first`.
   claim result.count > 0
   claim result.first == first
     and result.concern == concern
-    and @is_true_period(result, allowed, max_between)
+    and @is_true_period(result, allowed, max_between, journey)
 
+  limit = @next_handover(first, journey)
   var next = first + 1, within_range = 0, missed = Int(concern == :missed)
   var worst: Temperature? = if @readings[first] is :measured(now) { now.temperature } else { none }
-  while @next_to_join(next, concern, allowed, max_between) is some(last) {
+  while @next_to_join(next, limit, concern, allowed, max_between) is some(last) {
     // The readings so far make a true period, except that it may have to go on.
-    invariant @holds_together(first, next, concern, allowed, max_between)
+    invariant next <= limit and @holds_together(first, next, concern, allowed, max_between)
     invariant @is_worst(worst, concern, first, next)
     invariant within_range == @readings[first..next].count(reading => is_fine(reading, allowed))
     invariant missed == @readings[first..next].count(reading => reading is :missed)
@@ -235,23 +277,24 @@ fn Trip.period_from(
   Period { concern, start, end, first, count: next - first, worst, within_range, missed }
 }
 
-// The first reading from `next` on that has this concern, if at most `max_between` come before it,
-// and each of those is missed or within the range. Missed readings only join their neighbors.
+// The first reading in `next..limit` that has this concern, if at most `max_between` come before
+// it, and each of those is missed or within the range. Missed readings only join their neighbors.
 fn Trip.next_to_join(
   self,
   next: Size,
+  limit: Size,
   concern: Concern,
   allowed: AllowedRange,
   max_between: Int,
 ) -> Size? {
-  require max_between >= 0
+  require limit <= @readings.size, max_between >= 0
 
-  claim if result is some(found) { next <= found < @readings.size }
-  claim every later in next..@readings.size {
+  claim if result is some(found) { next <= found < limit }
+  claim every later in next..limit {
     (result == later) == @joins(next, later, concern, allowed, max_between)
   }
 
-  for index in next..@readings.size {
+  for index in next..limit {
     found = concern_of(@readings[index], allowed)
     if found == concern { return index }
     if index - next >= max_between or concern == :missed or found is some(:too_cold | :too_warm) {
@@ -285,6 +328,11 @@ spec fn same_concern(a: Reading, b: Reading, allowed: AllowedRange) -> Bool {
 
 spec fn Period.has(self, index: Int) -> Bool { @first <= index < @first + @count }
 
+// Whether a handover comes between two readings.
+spec fn Journey.separates(self, earlier: Int, later: Int) -> Bool {
+  earlier < @first <= later or earlier < @end <= later
+}
+
 // The most readings that last no longer than the gap.
 spec fn Trip.intervals_in(self, gap: JoiningGap) -> Int {
   spec interval = @schedule.interval.micros()
@@ -298,7 +346,8 @@ spec fn can_lie_between(reading: Reading, concern: Concern, allowed: AllowedRang
   concern is :too_cold | :too_warm and (reading is :missed or is_fine(reading, allowed))
 }
 
-// Whether a period that has got as far as `next` has to take in the reading at `later`.
+// Whether a period that has got as far as `next` has to take in the reading at `later`, unless a
+// handover separates them.
 spec fn Trip.joins(
   self,
   next: Int,
@@ -333,16 +382,28 @@ spec fn Trip.holds_together(
     }
 }
 
-// It holds together, leaves out nothing that it should take in, and has its readings' times, worst
-// temperature and counts.
-spec fn Trip.is_true_period(self, period: Period, allowed: AllowedRange, max_between: Int) -> Bool {
+// It holds together, spans no handover, leaves out nothing that it should take in, and has its
+// readings' times, worst temperature and counts.
+spec fn Trip.is_true_period(
+  self,
+  period: Period,
+  allowed: AllowedRange,
+  max_between: Int,
+  journey: Journey,
+) -> Bool {
   first = period.first
   next = first + period.count
   @holds_together(first, next, period.concern, allowed, max_between)
-    and (first == 0 or not shows(@readings[first - 1], period.concern, allowed))
-    and (next == @readings.size or not shows(@readings[next], period.concern, allowed))
+    and not journey.separates(first, next - 1)
+    and (first == 0
+      or journey.separates(first - 1, first)
+      or not shows(@readings[first - 1], period.concern, allowed))
+    and (next == @readings.size
+      or journey.separates(first, next)
+      or not shows(@readings[next], period.concern, allowed))
     and (every later in next..@readings.size {
-      not @joins(next, later, period.concern, allowed, max_between)
+      journey.separates(first, later)
+        or not @joins(next, later, period.concern, allowed, max_between)
     })
     and period.start == @schedule.time_of(first)
     and period.end == @schedule.time_of(next)

@@ -86,6 +86,14 @@ test "a warm reading is listed even if its time is beyond the end of the clock" 
   expect trip.periods_outside(chilled, minute(1)).map(each => each.first) == [3]
 }
 
+test "handovers at the two ends of the clock are listed like any others" {
+  (first, last) = (minute(0) - 24h * 365 * 20_000, minute(0) + 24h * 365 * 20_000)
+  schedule = Schedule { start: minute(0), interval: 24h * 365 * 10_000 }
+  trip = Trip { schedule, readings: List.filled(4, measured(99)) }
+  periods = trip.periods_outside(chilled, last, picked_up: first)
+  expect periods.map(found => (found.start, found.count)) == [(first, 0), (minute(0), 2), (last, 2)]
+}
+
 const hovering = readings_of([79, 81, 80, 83, 79, 78, 82, 79])
 const patchy = readings_of([none, 90, none, none, 94, 75, 91, none])
 
@@ -173,12 +181,35 @@ test "a negative gap is a caller's mistake" {
 // With so few temperatures, neighbors often have the same concern.
 type Level = Int where 0 <= it <= 10
 
-test "the periods agree with grouping the readings" (levels: List<Level?>, minutes_late: i8) {
-  readings = levels.map(level => if level is some(n) { measured(i16(10 * n)) } else { :missed })
+data Handovers { picked_up: Moment?, delivered: Moment }
+
+fn Handovers.passed_at(self, moment: Moment) -> Int {
+  Int(@picked_up is some(pickup) and moment >= pickup) + Int(moment >= @delivered)
+}
+
+fn Handovers.list(self, readings: [Reading], gap: Duration = 0s) -> List<Period> {
+  Trip { schedule: every_minute(), readings }.periods_outside(chilled, @delivered, gap, @picked_up)
+}
+
+fn readings_at(levels: [Level?]) -> List<Reading> {
+  readings_of(levels.map(level => level.map(n => i16(10 * n))))
+}
+
+// The list that's expected without a gap.
+fn grouped_by_hand(levels: [Level?], handovers: Handovers) -> List<Period> {
   var expected = List<Period>(), first = 0
-  for group in levels.chunks_by(level => level.map(n => Int(n > 8) - Int(n < 2))) {
-    temperatures = group.filter_map(level => level.map(n => i16(10 * n)))
-    match group[0] {
+  if handovers.picked_up is some(pickup) and pickup < minute(0) {
+    expected.push(Period { ..period(:unrecorded, 0, 0), start: pickup })
+  }
+
+  keys = List.filled_by(levels.size, at => {
+    (handovers.passed_at(minute(at)), levels[at].map(n => Int(n > 8) - Int(n < 2)))
+  })
+
+  for group in keys.chunks_by(key => key) {
+    temperatures =
+      levels[first..first + group.size].filter_map(level => level.map(n => i16(10 * n)))
+    match levels[first] {
       none => expected.push(period(:missed, first, group.size))
       some(0..=1) => expected.push(period(:too_cold, first, group.size, temperatures.min()))
       some(9..=10) => expected.push(period(:too_warm, first, group.size, temperatures.max()))
@@ -188,25 +219,43 @@ test "the periods agree with grouping the readings" (levels: List<Level?>, minut
     first += group.size
   }
 
-  delivered = minute(readings.size + minutes_late)
-  if delivered < minute(0) {
-    expect periods_of(readings, delivered) fails DeliveredBeforeStart { .. }
-    return
+  if handovers.delivered > minute(first) {
+    expected.push(Period { ..period(:unrecorded, first, 0), end: handovers.delivered })
   }
 
-  if minutes_late > 0 {
-    expected.push(Period { ..period(:unrecorded, first, 0), end: delivered })
-  }
+  expected
+}
 
-  expect periods_of(readings, delivered) == expected
+test "the periods agree with grouping the readings" (
+  levels: List<Level?>,
+  minutes_late: i8,
+  pickup: i8?,
+) {
+  readings = readings_at(levels)
+  picked_up = pickup.map(steps => minute(0) + 20s * steps)
+  handovers = Handovers { picked_up, delivered: minute(readings.size + minutes_late) }
+  if handovers.delivered < minute(0) {
+    expect handovers.list(readings) fails DeliveredBeforeStart { .. }
+  } else if picked_up is some(moment) and moment > handovers.delivered {
+    expect handovers.list(readings) fails PickedUpAfterDelivery { .. }
+  } else {
+    expect handovers.list(readings) == grouped_by_hand(levels, handovers)
+  }
 }
 
 // Joins the periods of a list that was made without a gap, by their times, as staff would by hand.
-fn joined_by_hand(parts: [Period], readings: [Reading], gap: Duration) -> List<Period> {
+fn joined_by_hand(
+  parts: [Period],
+  readings: [Reading],
+  gap: Duration,
+  handovers: Handovers,
+) -> List<Period> {
   var periods = List<Period>()
   for part in parts {
     if periods.find_last_where(earlier => earlier.concern != :missed) is some(at)
         and periods[at].concern == part.concern
+        and part.concern != :unrecorded
+        and handovers.passed_at(periods[at].start) == handovers.passed_at(part.start)
         and part.start - periods[at].end <= gap {
       first = periods[at].first
       inside = readings[first..part.first + part.count]
@@ -234,17 +283,46 @@ fn joined_by_hand(parts: [Period], readings: [Reading], gap: Duration) -> List<P
 test "every short trip agrees with joining its periods by hand" {
   choices = readings_of([none, 10, 19, 50, 81, 90])
   gap = each(0s, 59s, 1m, 119s, 2m, 3m, 1h)
+  handovers = Handovers { picked_up: none, delivered: minute(5) }
   for code in 0..choices.size.pow(5) {
     readings = List.filled_by(5, at => choices[code / choices.size.pow(at) % choices.size])
     expect periods_with_gap(readings, gap)
-      == joined_by_hand(periods_of(readings, minute(5)), readings, gap)
+      == joined_by_hand(periods_of(readings, minute(5)), readings, gap, handovers)
   }
 }
 
-test "longer trips agree with joining by hand" (levels: List<Level?>, minutes_late: u8, steps: u8) {
-  readings = readings_of(levels.map(level => level.map(n => i16(10 * n))))
-  delivered = minute(readings.size + minutes_late)
+test "every short trip agrees with listing it by hand, wherever its handovers are" {
+  choices: List<Level?> = [none, 1, 5, 9]
+  (gap, halves) = (each(0s, 1m, 1h), each(0..10))
+  for pickup in -1..=halves {
+    handovers = Handovers {
+      picked_up: minute(0) + 30s * pickup,
+      delivered: minute(0) + 30s * halves,
+    }
+
+    for code in 0..choices.size.pow(4) {
+      levels = List.filled_by(4, at => choices[code / choices.size.pow(at) % choices.size])
+      readings = readings_at(levels)
+      expect handovers.list(readings, gap)
+        == joined_by_hand(grouped_by_hand(levels, handovers), readings, gap, handovers)
+    }
+  }
+}
+
+test "longer trips agree with joining by hand" (
+  levels: List<Level?>,
+  minutes_late: i16,
+  journey_minutes: u8?,
+  steps: u8,
+) {
+  readings = readings_at(levels)
+  delivered = minute((readings.size + minutes_late).abs())
+  handovers = Handovers {
+    picked_up: journey_minutes.map(count => delivered - 1m * count),
+    delivered,
+  }
+
   gap = 10s * steps
-  expect Trip { schedule: every_minute(), readings }.periods_outside(chilled, delivered, gap)
-    == joined_by_hand(periods_of(readings, delivered), readings, gap)
+  expect handovers.list(readings, gap)
+    == joined_by_hand(handovers.list(readings), readings, gap, handovers)
 }

@@ -6,9 +6,10 @@ import ./codec/layout
 import ./codec/saving
 import ./codec/store_layout
 import ./coolbox {
-  AllowedRange, Damaged, JoiningGap, MemorySize, NoTrip, Reading, Recorder, Schedule, Trip,
+  AllowedRange, Damaged, JoiningGap, MemorySize, NoTrip, Period, Reading, Recorder, Schedule, Trip,
 }
 import ./recorder as recording
+import ./trip as listing
 
 // Whatever is offered to a recorder, its trip unpacks to the schedule and just the readings that it
 // accepted, in order. That's so after any number of readings, and after the memory has filled up.
@@ -292,8 +293,17 @@ pub proof fn later_readings_change_nothing(
       or trip.readings.get(index) == other.readings.get(index)
   }
 
-  claim every at, period in trip.periods_outside(allowed, delivered, gap, picked_up) {
-    period.start >= delivered
-      or other.periods_outside(allowed, delivered, gap, picked_up).get(at) == period
+  claim begins_alike(
+    trip.periods_outside(allowed, delivered, gap, picked_up),
+    other.periods_outside(allowed, delivered, gap, picked_up),
+    delivered,
+  )
+
+  listing.lists_begin_alike(trip, other, allowed, picked_up, delivered, gap)
+}
+
+spec fn begins_alike(periods: [Period], others: [Period], until: Moment) -> Bool {
+  every at, period in periods {
+    period.start >= until or (at < others.size and others[at] == period)
   }
 }

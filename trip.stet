@@ -1,6 +1,6 @@
 // The receiver's side: unpacks what a recorder packed.
 
-part periods
+part periods, periods_proofs
 
 import system
 import ./codec/changes { Predictor }

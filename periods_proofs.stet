@@ -1,0 +1,154 @@
+// Proves that the claims on listing leave only one list for the readings before delivery.
+
+part of trip
+
+internal proof fn lists_begin_alike(
+  a: Trip,
+  b: Trip,
+  allowed: AllowedRange,
+  picked_up: Moment?,
+  delivered: Moment,
+  gap: JoiningGap,
+) {
+  require b.schedule == a.schedule,
+    every index in 0..max(a.readings.size, b.readings.size) {
+      a.schedule.time_of(index) >= delivered or a.readings.get(index) == b.readings.get(index)
+    }
+
+  claim if a.periods_outside(allowed, delivered, gap, picked_up) returns of_a
+      and b.periods_outside(allowed, delivered, gap, picked_up) returns of_b {
+    every at, period in of_a {
+      period.start >= delivered or (at < of_b.size and of_b[at] == period)
+    }
+  }
+
+  // If either trip's readings end before delivery, they're the same trip.
+  if a.schedule.time_of(min(a.readings.size, b.readings.size)) < delivered {
+    prove a.readings.size == b.readings.size
+    prove a.readings == b.readings
+    prove a == b
+  } else if a.periods_outside(allowed, delivered, gap, picked_up) returns of_a
+      and b.periods_outside(allowed, delivered, gap, picked_up) returns of_b {
+    since = picked_up else a.schedule.start
+    journey = a.journey(since, delivered)
+    max_between = a.intervals_in(gap)
+    list_is_true(a, allowed, picked_up, delivered, gap)
+    list_is_true(b, allowed, picked_up, delivered, gap)
+    prove journey == b.journey(since, delivered)
+    prove a.shares_journey(b, journey)
+    prove every at, period in of_a {
+      if period.start < delivered { at < of_b.size and of_b[at] == period }
+    } by {
+      if period.start < delivered {
+        prove period.first < journey.end or period.concern == :unrecorded
+        same_up_to(a, b, of_a, of_b, allowed, max_between, journey, since, at)
+      }
+    }
+  }
+}
+
+// What listing claims of a trip whose readings last until delivery.
+spec fn Trip.is_listed_by(
+  self,
+  periods: [Period],
+  allowed: AllowedRange,
+  max_between: Int,
+  journey: Journey,
+  since: Moment,
+) -> Bool {
+  begins_late = since < @schedule.start
+  (not begins_late or (periods.size > 0 and @is_true_beginning(periods[0], since)))
+    and (every at in Int(begins_late)..periods.size {
+      @is_true_period(periods[at], allowed, max_between, journey)
+    })
+    and (every at, period in periods {
+      every earlier in 0..at {
+        periods[earlier].first + periods[earlier].count <= period.first
+      }
+    })
+    and every index, reading in @readings {
+      is_fine(reading, allowed) or any period in periods { period.has(index) }
+    }
+}
+
+proof fn list_is_true(
+  trip: Trip,
+  allowed: AllowedRange,
+  picked_up: Moment?,
+  delivered: Moment,
+  gap: JoiningGap,
+) {
+  spec since = picked_up else trip.schedule.start
+
+  require max(trip.schedule.start, since) <= delivered <= trip.schedule.time_of(trip.readings.size)
+
+  claim trip.periods_outside(allowed, delivered, gap, picked_up) returns periods
+    and trip.is_listed_by(
+      periods,
+      allowed,
+      trip.intervals_in(gap),
+      trip.journey(since, delivered),
+      since,
+    )
+}
+
+// Each period begins at the first reading that needs one, after the period before it.
+proof fn same_up_to(
+  a: Trip,
+  b: Trip,
+  of_a: [Period],
+  of_b: [Period],
+  allowed: AllowedRange,
+  max_between: Int,
+  journey: Journey,
+  since: Moment,
+  at: Int,
+) {
+  require a.shares_journey(b, journey), max_between >= 0
+  require a.is_listed_by(of_a, allowed, max_between, journey, since)
+  require b.is_listed_by(of_b, allowed, max_between, journey, since)
+  require 0 <= at < of_a.size, of_a[at].first < journey.end or of_a[at].concern == :unrecorded
+
+  claim at < of_b.size and every done in 0..=at { of_b[done] == of_a[done] }
+
+  if at == 0 and since < a.schedule.start { return }
+  if at > 0 {
+    same_up_to(a, b, of_a, of_b, allowed, max_between, journey, since, at - 1)
+  }
+
+  prove not is_fine(b.readings[of_a[at].first], allowed)
+  prove at < of_b.size and of_b[at].first <= of_a[at].first
+  prove not is_fine(a.readings[of_b[at].first], allowed)
+  prove of_b[at].first == of_a[at].first
+  same_from_same_reading(a, b, of_a[at], of_b[at], allowed, max_between, journey)
+}
+
+spec fn Trip.shares_journey(self, other: Trip, journey: Journey) -> Bool {
+  @schedule == other.schedule
+    and journey.end <= min(@readings.size, other.readings.size)
+    and every index in 0..journey.end { @readings[index] == other.readings[index] }
+}
+
+proof fn same_from_same_reading(
+  a: Trip,
+  b: Trip,
+  in_a: Period,
+  in_b: Period,
+  allowed: AllowedRange,
+  max_between: Int,
+  journey: Journey,
+) {
+  require a.shares_journey(b, journey), in_a.first == in_b.first < journey.end
+  require a.is_true_period(in_a, allowed, max_between, journey)
+  require b.is_true_period(in_b, allowed, max_between, journey)
+
+  claim in_a == in_b
+
+  prove in_a.concern == in_b.concern
+  prove in_a.count <= in_b.count
+  prove in_b.count <= in_a.count
+
+  next = in_a.first + in_a.count
+  prove a.readings[in_a.first..next] == b.readings[in_a.first..next]
+  prove in_a.worst == in_b.worst
+}
