@@ -95,6 +95,51 @@ test "two cuts in first saves give no mixture either" {
   })
 }
 
+fn about_to_save_a_warm_hour() -> Logger {
+  var logger = Logger()
+  _ = logger.save()
+  for _ in 0..60 { logger.recorder.record(measured(45)) }
+  _ = logger.save()
+  for _ in 0..60 { logger.recorder.record(measured(250)) }
+  logger
+}
+
+// The new trips have no readings.
+fn expect_earlier_new_or_damaged(store: [u8], earlier: Recorder) {
+  resumed = Recorder.resume(store) catch Damaged { return }
+  expect resumed.count == 0 or is_same_trip(resumed, earlier)
+}
+
+test "two cuts in first saves don't take the warm hour from the earlier trip" {
+  var logger = about_to_save_a_warm_hour()
+  logger.cut_at_place(1, 1)
+  earlier = Recorder.resume(logger.store)
+  expect earlier.count == 120
+
+  for (place, left) in [(1, u8(0)), (0, u8(1))] {
+    logger.recorder = Recorder(4096, every_minute())
+    logger.cut_at_place(place, left)
+  }
+
+  expect_earlier_new_or_damaged(logger.store, earlier)
+}
+
+test "nor do they change it if the cuts are elsewhere" {
+  var logger = about_to_save_a_warm_hour()
+  expect not logger.save_until(each(0..logger.next_save_size()), each(u8(0), 1, 255))
+  earlier = Recorder.resume(logger.store)
+  logger.recorder = Recorder(4096, every_minute())
+  for cut in 0..logger.next_save_size() {
+    for left in [u8(0), 1, 255] {
+      var again = copy logger
+      expect not again.save_until(cut, left)
+      again.recorder = Recorder(4096, every_minute())
+      again.cut_at_place(0, 1)
+      expect_earlier_new_or_damaged(again.store, earlier)
+    }
+  }
+}
+
 // Its header and its codes are the same as the earlier trip's, so no checksum tells them apart.
 test "an earlier trip never comes back, even if the new one begins just as it did" {
   var logger = warm_after_a_cut()

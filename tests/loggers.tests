@@ -41,6 +41,19 @@ pub fn Logger.save_until(edit self, cut: Int, left: u8) -> Bool {
   true
 }
 
+// Where each write of the next save goes, in order.
+pub fn Logger.next_save_places(self) -> List<Int> {
+  var recorder = copy @recorder, places = List<Int>()
+  recorder.save((place, _) => places.push(place))
+  places
+}
+
+// Cuts the next save the first time that it writes at this place.
+pub fn Logger.cut_at_place(edit self, place: Int, left: u8) {
+  cut = @next_save_places().find(place) else panic("the save writes there")
+  expect not @save_until(cut, left)
+}
+
 // Calls `check` once for each byte of the next save, and each value that a cut could leave in it.
 pub fn Logger.cut_everywhere<E>(self, check: fn(edit Logger) fails E) {
   for cut in 0..@next_save_size() {
