@@ -152,6 +152,30 @@ pub fn first_cut_gives_no_mixture(
   proof_only(resumed.has_trip_of(recorder) or resumed.has_trip_of(earlier))
 }
 
+// So do two, whether the second is another trip's or the same one's again. The earlier trip is the
+// one that resuming gave before them, whatever else the store held.
+pub fn two_first_cuts_give_no_mixture(
+  take first: Recorder,
+  take second: Recorder,
+  take store: List<u8>,
+  cuts: [Size; 2],
+  left: [u8; 2],
+) -> ProofOnly<Bool> {
+  proved require first.saver.is_unsaved(), second.saver.is_unsaved()
+  require store.size == Recorder.store_size(first.memory_size())
+  require store.size == Recorder.store_size(second.memory_size())
+
+  claim result
+
+  earlier = Recorder.resume(store) catch _ { return proof_only(true) }
+  if save_until(edit first, edit store, cuts[0], left[0]) { return proof_only(true) }
+  if save_until(edit second, edit store, cuts[1], left[1]) { return proof_only(true) }
+  resumed = Recorder.resume(store) catch _ { return proof_only(true) }
+  proof_only(
+    resumed.has_trip_of(first) or resumed.has_trip_of(second) or resumed.has_trip_of(earlier)
+  )
+}
+
 // After a finished save, one changed byte gives exactly that save's trip, or is refused as damage.
 pub fn changed_store_gives_no_other_trip(
   take logger: Logger,
