@@ -18,6 +18,7 @@
 15. Each period's counts of readings within the range, and of missed ones, are exact.
 16. A trip that's listed with its pickup is never called fine unless it was measured from pickup to delivery.
 17. Readings that are due from delivery on never change the periods before them.
+18. Two cuts in first saves never bring back a different version of the earlier trip.
 
 ## Other rules
 - A shock is either a blow or a leap in temperature: any change for which Rice codes would be no shorter than the plain values.
@@ -45,7 +46,7 @@
 - A recorder can be saved at any time. That changes neither the trip, the promise nor the packed bytes, and never allocates. Resuming allocates only the recorder's memory.
 - A save writes at most 100 bytes, plus four for each reading, measured or missed, since the last finished save.
 - After a cut, resuming gives the trip of the last finished save or of an interrupted one, and later cuts never lose what it gave. A write that fails with the power on interrupts its save just as a cut does, and the next save that finishes holds everything.
-- A trip's first save works whatever the store held, and once it has finished, an earlier trip never comes back. Until one of its saves has finished, a cut gives the new trip, the earlier trip whole, or a refusal, which is as damaged unless the store is still blank.
+- A trip's first save works whatever the store held, and once it has finished, an earlier trip never comes back. Until one of its saves has finished, one or two cuts in first saves give a new trip, the earlier trip just as it resumed before, or a refusal, which is as damaged unless the store is still blank.
 - A save doesn't read the store. So a recorder belongs to one store, and once that's been resumed from, only the resumed recorder may save to it.
 - After resuming, a reading without a moment is refused as needing one until a reading with a moment has been accepted. That changes nothing, and a full memory still refuses as full.
 - A store whose every byte is 0, or whose every byte is 255, holds no trip. One that has no bytes, is cut short or is extended is damaged.

@@ -233,7 +233,7 @@ These hold after any readings, cuts, failed writes and resumes, whatever a cut l
 
 - Once a trip's first save has finished, resuming succeeds, and an earlier trip never comes back.
 - Resuming gives the last finished save, or one that was interrupted since, with exactly its schedule, memory size, readings, promise and packed bytes. Later cuts never lose what a resume gave.
-- A first save that finishes works whatever the store held. If the store held a trip that could be resumed, a cut in that save gives the new trip, the earlier one whole, or a refusal.
+- A first save that finishes works whatever the store held. If the store held a trip that could be resumed, a cut in that save gives the new trip, the earlier one just as it resumed before, or a refusal. After two cuts in first saves, of one new trip or of two, it's still a new trip, that same earlier one, or a refusal.
 - A save changes neither the trip, the promise nor the packed bytes. It writes only inside the store, and at most 100 bytes plus four for each reading since the last finished save. A store is at most 64 bytes larger than the memory.
 - After a resume, a reading without a moment is refused until one with a moment has been accepted. The refusal changes nothing. It's `NeedsMoment` unless the memory is full, and that's the only time `NeedsMoment` is given.
 
@@ -259,7 +259,7 @@ No reading and no bytes can make the package panic, short of running out of memo
 - How many bytes unpacking allocates is only tested. Without `max_readings`, a forged megabyte can take 3 GB, and `stet check` warns a server that leaves it out.
 - Recording never allocates, with or without a moment. The compiler checks that in this package's native build, and an importer can have its own checked with `claim never allocates`, except in JavaScript. That a new recorder allocates just `memory_size` bytes is only tested. Its own fields come on top, and `pack` needs room for a copy.
 - The exact bytes of a store are only tested, and one saved store has to stay as it is. So is that a resumed recorder goes on to record just what the saved one would have.
-- A cut in a first save, over a store that couldn't be resumed from, is left to the store's CRC-32s, as is damage to more than one byte. They're checked on every resume.
+- **Three or more cuts in first saves, with no finished save between them, are left to the store's CRC-32s.** So are such cuts over a store that couldn't be resumed from, and damage to more than one byte. The CRC-32s are checked on every resume, and some runs of three cuts are tested.
 - A save never allocates, unless `write` does. The compiler checks that with a `write` that stores into a list. That resuming allocates just `memory_size` bytes is only tested.
 - Resuming records each reading again, so its time grows with their number, by about a second for each megabyte of the calmest trip. test/resume_time.stet resumes the two million that 4,096 bytes can hold, and allows a second.
 - The time that listing takes is only tested. test/joining_time.stet lists a million readings with a gap of a minute and of 100 years, and allows a second for each.

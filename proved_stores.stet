@@ -140,14 +140,8 @@ pub fn first_cut_gives_no_mixture(
   spec held = store
   earlier = Recorder.resume(store) catch _ { return proof_only(true) }
   if save_until(edit recorder, edit store, cut, left) { return proof_only(true) }
-  proof saving.first_cut_is_safe(
-    before.saver,
-    held,
-    store,
-    cut,
-    earlier.snapshot(),
-    before.snapshot(),
-  )
+  proof saving.first_cut_is_safe(before.saver, held, store, cut, before.snapshot())
+  prove saving.with_version(held) == held
   resumed = Recorder.resume(store) catch _ { return proof_only(true) }
   proof_only(resumed.has_trip_of(recorder) or resumed.has_trip_of(earlier))
 }
@@ -169,7 +163,24 @@ pub fn two_first_cuts_give_no_mixture(
 
   earlier = Recorder.resume(store) catch _ { return proof_only(true) }
   if save_until(edit first, edit store, cuts[0], left[0]) { return proof_only(true) }
+  proof saving.second_lock_holds(
+    (old first).saver,
+    old store,
+    store,
+    cuts[0],
+    earlier.snapshot(),
+    (old first).snapshot(),
+  )
+
+  spec between = store
   if save_until(edit second, edit store, cuts[1], left[1]) { return proof_only(true) }
+  proof saving.first_cut_is_safe(
+    (old second).saver,
+    between,
+    store,
+    cuts[1],
+    (old second).snapshot(),
+  )
   resumed = Recorder.resume(store) catch _ { return proof_only(true) }
   proof_only(
     resumed.has_trip_of(first) or resumed.has_trip_of(second) or resumed.has_trip_of(earlier)

@@ -5,13 +5,19 @@
 //   3. the selector, when both marks are whole, so that any value picks the old save or the new
 //   4. the other mark, so that a changed selector can't bring the old save back
 //
-// A trip's first save can't know what the store holds, so it clears the version before all that,
-// and sets it afterward.
+// A trip's first save can't know what the store holds, so it keeps readers out until it's done:
+//
+//   1. two locks, which are a cleared version and then a negative interval
+//   2. the codes
+//   3. both marks, and only then the selector, which could pick a stale mark of the earlier trip
+//   4. the header, whose last byte undoes the second lock, and then the version
+//
+// One lock wouldn't do, since a cut in the next first save can undo it while writing it again.
 
 part saving_proofs
 
 import crc
-import ./layout
+import ./layout { Damaged }
 import ./store_layout { Slot, Snapshot, mark_size }
 
 type Stage =
@@ -82,46 +88,59 @@ pub fn Plan.run<E>(self, edit saver: Saver, write: fn(Size, u8) fails E) {
 
 fn Plan.is_first(self) -> Bool { @before.stage == :unsaved }
 
-// The step at which each part begins. One step comes before them, unless the saver is sure.
-fn Plan.header_step(self) -> Int { Int(@before.stage != :sure) }
-
+// The step at which each part begins. Before the codes come the locks, or a selector that was
+// left unsure.
 fn Plan.codes_step(self) -> Int {
-  @header_step() + if @is_first() { store_layout.header_size } else { 0 }
+  match @before.stage {
+    :unsaved => 2
+    :unsure => 1
+    :sure => 0
+  }
 }
 
 fn Plan.mark_step(self) -> Int { @codes_step() + @codes.size - @before.codes_size }
 
-pub fn Plan.selector_step(self) -> Int { @mark_step() + mark_size }
+fn Plan.other_mark_step(self) -> Int { @mark_step() + mark_size + Int(not @is_first()) }
 
-fn Plan.version_step(self) -> Int { @selector_step() + 1 + mark_size }
+pub fn Plan.selector_step(self) -> Int {
+  @mark_step() + if @is_first() { 2 * mark_size } else { mark_size }
+}
 
-pub fn Plan.steps(self) -> Int { @version_step() + Int(@is_first()) }
+fn Plan.header_step(self) -> Int { @mark_step() + 2 * mark_size + 1 }
+
+fn Plan.version_step(self) -> Int { @header_step() + store_layout.header_size }
+
+pub fn Plan.steps(self) -> Int {
+  if @is_first() { @version_step() + 1 } else { @header_step() }
+}
 
 // Where this step writes, and what.
 pub fn Plan.write(self, step: Int) -> (Size, u8) {
   require 0 <= step < @steps()
 
-  if step < @header_step() {
+  if step < @codes_step() {
     // Neither mark can be overwritten while it may be the selected one.
-    if @is_first() {
+    if not @is_first() {
+      (store_layout.selector_at, u8(@before.slot))
+    } else if step == 0 {
       (store_layout.version_at, store_layout.unfinished)
     } else {
-      (store_layout.selector_at, u8(@before.slot))
+      (store_layout.sign_at, store_layout.negative)
     }
-  } else if step < @codes_step() {
-    index = step - @header_step()
-    (store_layout.header_at + index, @header[index])
   } else if step < @mark_step() {
     index = @before.codes_size + step - @codes_step()
     (store_layout.codes_at + index, @codes[index])
-  } else if step < @selector_step() {
+  } else if step < @mark_step() + mark_size {
     index = step - @mark_step()
     (store_layout.mark_at(@after.slot) + index, @mark[index])
   } else if step == @selector_step() {
     (store_layout.selector_at, u8(@after.slot))
-  } else if step < @version_step() {
-    index = step - @selector_step() - 1
+  } else if step < @header_step() {
+    index = step - @other_mark_step()
     (store_layout.mark_at(@before.slot) + index, @mark[index])
+  } else if step < @version_step() {
+    index = step - @header_step()
+    (store_layout.header_at + index, @header[index])
   } else {
     (store_layout.version_at, layout.version)
   }
@@ -129,7 +148,7 @@ pub fn Plan.write(self, step: Int) -> (Size, u8) {
 
 // What's known of the store if the save stops at this step, whatever that leaves in its byte.
 pub fn Plan.saver_during(self, step: Int) -> Saver {
-  if @is_first() or step < @header_step() {
+  if @is_first() or step < @codes_step() {
     @before
   } else if step < @selector_step() {
     Saver { ..@before, stage: :sure }

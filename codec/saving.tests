@@ -46,10 +46,10 @@ fn blank() -> List<u8> { List.filled(store_layout.size_for(32), u8(255)) }
 
 fn span(start: Int, end: Int) -> List<Int> { List.filled_by(end - start, i => start + i) }
 
-test "the first save is between two writes of the version, and the next adds only new codes" {
+test "the first save is inside two locks, and the next adds only new codes" {
   var saver = Saver(), store = blank()
   expect save_number(edit saver, edit store, 2)
-    == [0] + span(42, 68) + span(22, 42) + [1] + span(2, 22) + [0]
+    == [0, 65] + span(66, 68) + span(22, 42) + span(2, 22) + [1] + span(42, 66) + [0]
   expect number_in(store) == 2
 
   expect save_number(edit saver, edit store, 3) == [68] + span(2, 22) + [1] + span(22, 42)
@@ -84,7 +84,7 @@ test "a second cut loses nothing, whether the first was resumed from or recordin
 
 test "a first save that failed is made again in full" {
   var saver = Saver(), store = blank()
-  _ = save_number(edit saver, edit store, 1, each(0..68), each(u8(0), 1, 255))
-  expect save_number(edit saver, edit store, 2).size == 69
+  _ = save_number(edit saver, edit store, 1, each(0..69), each(u8(0), 1, 255))
+  expect save_number(edit saver, edit store, 2).size == 70
   expect number_in(store) == 2
 }

@@ -34,7 +34,7 @@ pub spec fn Plan.written_at(self, at: Int, steps: Int) -> u8? {
   if 0 <= in_first < mark_size and @mark_step() + in_first < steps { return @mark[in_first] }
 
   in_second = at - store_layout.mark_at(@before.slot)
-  if 0 <= in_second < mark_size and @selector_step() + 1 + in_second < steps {
+  if 0 <= in_second < mark_size and @other_mark_step() + in_second < steps {
     return @mark[in_second]
   }
 
@@ -42,6 +42,8 @@ pub spec fn Plan.written_at(self, at: Int, steps: Int) -> u8? {
   if @is_first() and 0 <= in_header < @header.size and @header_step() + in_header < steps {
     return @header[in_header]
   }
+
+  if at == store_layout.sign_at and @is_first() and steps > 1 { return store_layout.negative }
 
   in_codes = at - store_layout.codes_at
   is_new = @before.codes_size <= in_codes < @codes.size
@@ -124,8 +126,33 @@ pub proof fn finished_save_is_held(
   }
 }
 
-// A store without the version is refused.
+// The store as a cut at the very start of a first save could leave it.
+pub spec fn with_version(store: [u8]) -> [u8] {
+  require store.size > store_layout.version_at
+
+  store.with_item_at(store_layout.version_at, layout.version)
+}
+
+// Whatever the store held. One without the version is refused.
 pub proof fn first_cut_is_safe(
+  saver: Saver,
+  before: [u8],
+  after: [u8],
+  step: Int,
+  snapshot: Snapshot,
+) {
+  require saver.is_unsaved(), before.size == store_layout.size_for(snapshot.memory_size)
+  require Plan(saver, snapshot).is_cut_at(before, after, step)
+
+  claim after[store_layout.version_at] != layout.version
+    or after == with_version(before)
+    or store_layout.holds(after, snapshot)
+
+  prove snapshot.codes[0..] == snapshot.codes
+}
+
+// It's safe even if the next cut puts the version back.
+pub proof fn second_lock_holds(
   saver: Saver,
   before: [u8],
   after: [u8],
@@ -133,15 +160,30 @@ pub proof fn first_cut_is_safe(
   earlier: Snapshot,
   snapshot: Snapshot,
 ) {
-  require saver.is_unsaved(), store_layout.holds(before, earlier)
+  require saver.is_unsaved(), store_layout.holds(before, earlier), before.size <= 1 << 48
   require before.size == store_layout.size_for(snapshot.memory_size)
   require Plan(saver, snapshot).is_cut_at(before, after, step)
 
-  claim after[store_layout.version_at] != layout.version
-    or store_layout.holds(after, earlier)
-    or store_layout.holds(after, snapshot)
+  spec store = with_version(after)
 
-  prove snapshot.codes[0..] == snapshot.codes
+  claim store_layout.open(store) fails Damaged(_)
+    or store_layout.holds(store, earlier)
+    or store_layout.holds(store, snapshot)
+
+  // A cut as the lock is set or undone leaves a whole trip, with at most that byte changed.
+  at = store_layout.sign_at
+  if step <= 1 {
+    prove store == before.with_item_at(at, store[at])
+    store_layout.change_is_seen(before, earlier, at, store[at])
+  } else if step >= Plan(saver, snapshot).version_step() - 1 {
+    whole = store.with_item_at(at, snapshot.header()[store_layout.header_size - 1])
+    prove snapshot.codes[0..] == snapshot.codes
+    prove store_layout.holds(whole, snapshot)
+    prove store == whole.with_item_at(at, store[at])
+    store_layout.change_is_seen(whole, snapshot, at, store[at])
+  } else {
+    store_layout.negative_interval_is_seen(store)
+  }
 }
 
 proof fn checksum_runs_on(saver: Saver, earlier: Snapshot, snapshot: Snapshot) {

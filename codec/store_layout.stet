@@ -35,6 +35,11 @@ pub const codes_at = header_at + header_size
 // Stands in for the version during a trip's first save.
 pub const unfinished = 0
 
+// The header's last byte is the top one of the interval, which this makes negative during a trip's
+// first save.
+pub const sign_at = codes_at - 1
+pub const negative = 255
+
 // A memory always keeps this many bytes from its whole bytes of codes, as it has to end the trip.
 const kept_free = layout.header_size + 1 + layout.trailer_size
 

@@ -36,9 +36,11 @@ proof fn body_checksum_splits(store: [u8], end: Int) {
     == crc.crc32_of(crc.crc32_of(0, header), store[codes_at..end])
 }
 
-// After a finished save, a changed byte is either refused or makes no difference.
+// A changed byte is either refused or makes no difference. For the selector, that takes a finished
+// save.
 pub proof fn change_is_seen(store: [u8], snapshot: Snapshot, at: Int, byte: u8) {
-  require holds_twice(store, snapshot), store.size <= 1 << 48, 0 <= at < store.size
+  require holds(store, snapshot), store.size <= 1 << 48, 0 <= at < store.size
+  require at != selector_at or holds_twice(store, snapshot)
 
   spec changed = store.with_item_at(at, byte)
 
@@ -57,6 +59,13 @@ pub proof fn change_is_seen(store: [u8], snapshot: Snapshot, at: Int, byte: u8) 
       crc.crc32_shows_change(0, store[header_at..end], at - header_at, byte)
     }
   }
+}
+
+pub proof fn negative_interval_is_seen(store: [u8]) {
+  require codes_at <= store.size <= 1 << 48
+  require store[version_at] == layout.version, store[sign_at] == negative
+
+  claim open(store) fails Damaged(_)
 }
 
 // Whatever is added to a store, or however little is left of it.

@@ -81,15 +81,21 @@ test "a cut in a first save gives the new trip, the earlier one whole, or a refu
   expect readings_in(logger.recorder) == [measured(50)]
 }
 
-// The second cut puts the version back over what the first one left, so only the checksums help.
-test "two cuts in first saves give no mixture either" {
+// A cut at the second lock can undo it, and then one at the version leaves only the checksums.
+fn undo_locks(edit logger: Logger, count: Int) {
+  if count == 2 { expect not logger.save_until(1, 0) }
+  expect not logger.save_until(0, 1)
+}
+
+test "two or three cuts in first saves give no mixture either" {
   var logger = warm_after_a_cut(64)
   earlier = copy logger.recorder
   if each(true, false) { logger.store.fill(each(u8(0), 255)) }
   logger.recorder = Recorder(64, Schedule { start: at(each(8, 12), 0), interval: 1m })
   logger.recorder.record(measured(50))
+  locks = each(1, 2)
   logger.cut_everywhere((edit cut) => {
-    expect not cut.save_until(0, 1)
+    undo_locks(edit cut, locks)
     resumed = Recorder.resume(cut.store) catch Damaged { return }
     expect is_same_trip(resumed, earlier) or is_same_trip(resumed, logger.recorder)
   })
@@ -124,17 +130,18 @@ test "two cuts in first saves don't take the warm hour from the earlier trip" {
   expect_earlier_new_or_damaged(logger.store, earlier)
 }
 
-test "nor do they change it if the cuts are elsewhere" {
+test "nor do they change it if the cuts are elsewhere, or if there's a third" {
   var logger = about_to_save_a_warm_hour()
   expect not logger.save_until(each(0..logger.next_save_size()), each(u8(0), 1, 255))
   earlier = Recorder.resume(logger.store)
   logger.recorder = Recorder(4096, every_minute())
+  locks = each(1, 2)
   for cut in 0..logger.next_save_size() {
     for left in [u8(0), 1, 255] {
       var again = copy logger
       expect not again.save_until(cut, left)
       again.recorder = Recorder(4096, every_minute())
-      again.cut_at_place(0, 1)
+      undo_locks(edit again, locks)
       expect_earlier_new_or_damaged(again.store, earlier)
     }
   }
