@@ -119,7 +119,6 @@ proof fn same_up_to(
   prove not is_fine(b.readings[of_a[at].first], allowed)
   prove at < of_b.size and of_b[at].first <= of_a[at].first
   prove not is_fine(a.readings[of_b[at].first], allowed)
-  prove of_b[at].first == of_a[at].first
   same_from_same_reading(a, b, of_a[at], of_b[at], allowed, max_between, journey)
 }
 
@@ -143,12 +142,4 @@ proof fn same_from_same_reading(
   require b.is_true_period(in_b, allowed, max_between, journey)
 
   claim in_a == in_b
-
-  prove in_a.concern == in_b.concern
-  prove in_a.count <= in_b.count
-  prove in_b.count <= in_a.count
-
-  next = in_a.first + in_a.count
-  prove a.readings[in_a.first..next] == b.readings[in_a.first..next]
-  prove in_a.worst == in_b.worst
 }

@@ -147,8 +147,6 @@ pub proof fn first_cut_is_safe(
   claim after[store_layout.version_at] != layout.version
     or after == with_version(before)
     or store_layout.holds(after, snapshot)
-
-  prove snapshot.codes[0..] == snapshot.codes
 }
 
 // It's safe even if the next cut puts the version back.
@@ -173,13 +171,12 @@ pub proof fn second_lock_holds(
   // A cut as the lock is set or undone leaves a whole trip, with at most that byte changed.
   at = store_layout.sign_at
   if step <= 1 {
+    // That's the earlier trip here, and the new one below.
     prove store == before.with_item_at(at, store[at])
     store_layout.change_is_seen(before, earlier, at, store[at])
   } else if step >= Plan(saver, snapshot).version_step() - 1 {
     whole = store.with_item_at(at, snapshot.header()[store_layout.header_size - 1])
-    prove snapshot.codes[0..] == snapshot.codes
     prove store_layout.holds(whole, snapshot)
-    prove store == whole.with_item_at(at, store[at])
     store_layout.change_is_seen(whole, snapshot, at, store[at])
   } else {
     store_layout.negative_interval_is_seen(store)
