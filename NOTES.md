@@ -31,7 +31,7 @@
 - A reading is too early if its due time is already recorded, even as missed, or if it was taken half an interval or more before the start. That changes nothing. A memory that's already full refuses as full, whatever the moment.
 - README.md's loggers and the demo report each reading that's refused as too early, with its temperature. A missed one is reported as having none.
 - A reading stands for the time from when it's due until the next is. So a period ends when the first reading after it is due.
-- Two too-warm periods are listed as one if the time from the end of the first to the start of the second is at most the joining gap, and neither a too-cold reading, the pickup nor the delivery is between them. So are two too-cold periods, with too warm in place of too cold. A period can have any number of parts.
+- Two too-warm periods are listed as one if the time from the end of the first to the start of the second is at most the joining gap, no reading between them is too cold, and they're on the same side of both pickup and delivery. So are two too-cold periods, if none between them is too warm. A period can have any number of parts.
 - A joined period takes the place of its parts and of the missed periods between them. Its readings are all those from the first part's start to the last part's end, and its worst temperature is the worst of its parts.
 - Missed periods aren't joined to each other, and unrecorded time is never joined. Missed readings split two warm periods unless the gap joins them.
 - No period has readings on both sides of the delivery, or of the pickup if that's given. A reading's side goes by its due time, and one that's due just then is after. So a period can end less than an interval after either moment.

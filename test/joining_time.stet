@@ -10,10 +10,10 @@ const century = 24h * 36_524
 
 fn measured(temperature: Temperature) -> Reading { :measured(Measurement { temperature }) }
 
-fn timed_periods(readings: [Reading], gap: Duration) -> List<Period> {
+fn timed_periods(readings: [Reading], gap: Duration, picked_up: Moment? = none) -> List<Period> {
   trip = Trip { schedule, readings }
   before = Clock.monotonic()
-  periods = trip.periods_outside(chilled, schedule.time_of(size), gap)
+  periods = trip.periods_outside(chilled, schedule.time_of(size), gap, picked_up)
   elapsed = Clock.monotonic() - before
   Console.print("listed {periods.size} after {elapsed}, with a gap of {gap}")
   if elapsed >= 1s { panic("listing took too long") }
@@ -40,4 +40,11 @@ fn main() {
   // Nothing here can be joined, so a search to the end of the gap for each period would take hours.
   patchy = List.filled_by(size, index => if index % 2 == 0 { Reading.missed } else { measured(45) })
   if timed_periods(patchy, century).size != size / 2 { panic("missed periods were joined") }
+  if timed_periods(patchy, century, schedule.start - 1h).size != size / 2 + 1 {
+    panic("the hour before the start isn't listed")
+  }
+
+  if timed_periods(hovering, century, schedule.time_of(size / 2)).size != 2 {
+    panic("the hovering trip isn't split at its pickup")
+  }
 }
