@@ -91,11 +91,7 @@ fn Plan.is_first(self) -> Bool { @before.stage == :unsaved }
 // The step at which each part begins. Before the codes come the locks, or a selector that was
 // left unsure.
 fn Plan.codes_step(self) -> Int {
-  match @before.stage {
-    :unsaved => 2
-    :unsure => 1
-    :sure => 0
-  }
+  if @is_first() { 2 } else { Int(@before.stage == :unsure) }
 }
 
 fn Plan.mark_step(self) -> Int { @codes_step() + @codes.size - @before.codes_size }
