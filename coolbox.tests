@@ -1,7 +1,10 @@
+import ./tests/helpers/deliveries { chilled, outline }
+import ./tests/helpers/samples { at, measured }
+
 test "the longest trip that four kilobytes hold comes back, and its end is reported" {
-  start = Moment.from_seconds(1_800_000_000)
+  start = at(8, 0)
   var recorder = Recorder(4096, Schedule { start, interval: 1s })
-  steady = Reading.measured(Measurement { temperature: 45 })
+  steady = measured(45)
   while recorder.guaranteed_time() > 0s { recorder.record(steady) }
   expect recorder.record(steady) fails Full {}
 
@@ -11,9 +14,8 @@ test "the longest trip that four kilobytes hold comes back, and its end is repor
   expect unpacked.readings == List.filled(recorder.count, steady)
 
   delivered = start + 24h * 30
-  periods = unpacked.periods_outside(AllowedRange { low: 20, high: 80 }, delivered)
-  expect periods.map(period => (period.concern, period.start, period.end))
-    == [(Concern.unrecorded, start + 1s * recorder.count, delivered)]
+  expect outline(unpacked.periods_outside(chilled, delivered))
+    == [(:unrecorded, start + 1s * recorder.count, delivered, none)]
 }
 
 test "failures say what went wrong" {

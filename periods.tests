@@ -1,10 +1,7 @@
 import sim
 import tasks
-import ./tests/samples { every_minute, measured }
-
-const chilled = AllowedRange { low: 20, high: 80 }
-
-fn minute(count: Int) -> Moment { every_minute().start + 1m * count }
+import ./tests/helpers/deliveries { chilled }
+import ./tests/helpers/samples { at, every_minute, measured }
 
 fn periods_of(readings: [Reading], delivered: Moment) -> List<Period> {
   Trip { schedule: every_minute(), readings }.periods_outside(chilled, delivered)
@@ -12,7 +9,7 @@ fn periods_of(readings: [Reading], delivered: Moment) -> List<Period> {
 
 // The trip is delivered when its next reading would be due.
 fn periods_with_gap(readings: [Reading], gap: Duration) -> List<Period> {
-  Trip { schedule: every_minute(), readings }.periods_outside(chilled, minute(readings.size), gap)
+  Trip { schedule: every_minute(), readings }.periods_outside(chilled, at(8, readings.size), gap)
 }
 
 // A reading with no temperature is missed.
@@ -28,8 +25,8 @@ fn readings_of(temperatures: [Temperature?]) -> List<Reading> {
 fn period(concern: Concern, first: Size, count: Size, worst: Temperature? = none) -> Period {
   Period {
     concern,
-    start: minute(first),
-    end: minute(first + count),
+    start: at(8, first),
+    end: at(8, first + count),
     first,
     count,
     worst,
@@ -39,59 +36,59 @@ fn period(concern: Concern, first: Size, count: Size, worst: Temperature? = none
 }
 
 test "the limits themselves are allowed, whatever the lid and the jolts" {
-  expect periods_of([measured(20), measured(80, :open, 255)], minute(2)) == []
-  expect periods_of([measured(19), measured(81)], minute(2))
+  expect periods_of([measured(20), measured(80, :open, 255)], at(8, 2)) == []
+  expect periods_of([measured(19), measured(81)], at(8, 2))
     == [period(:too_cold, 0, 1, 19), period(:too_warm, 1, 1, 81)]
 }
 
 test "a range can be a single temperature" {
   trip = Trip { schedule: every_minute(), readings: [measured(39), measured(40), measured(41)] }
-  expect trip.periods_outside(AllowedRange { low: 40, high: 40 }, minute(3))
+  expect trip.periods_outside(AllowedRange { low: 40, high: 40 }, at(8, 3))
     == [period(:too_cold, 0, 1, 39), period(:too_warm, 2, 1, 41)]
 }
 
 test "a period has its times and its worst temperature" {
   readings = [i16(50), 90, 120, 95, 50, 10, -30, 0].map(temperature => measured(temperature))
-  expect periods_of(readings, minute(8))
+  expect periods_of(readings, at(8, 8))
     == [period(:too_warm, 1, 3, 120), period(:too_cold, 5, 3, -30)]
 }
 
 test "missed readings are a period of their own, even between two warm ones" {
-  expect periods_of([measured(90), :missed, :missed, measured(91)], minute(4))
+  expect periods_of([measured(90), :missed, :missed, measured(91)], at(8, 4))
     == [period(:too_warm, 0, 1, 90), period(:missed, 1, 2), period(:too_warm, 3, 1, 91)]
 }
 
 test "a period counts its readings that were within the range, and its missed ones" {
-  periods = periods_of([measured(90), measured(50), :missed, :missed, measured(10)], minute(7))
+  periods = periods_of([measured(90), measured(50), :missed, :missed, measured(10)], at(8, 7))
   expect periods.map(each => (each.concern, each.count, each.within_range, each.missed))
     == [(:too_warm, 1, 0, 0), (:missed, 2, 0, 2), (:too_cold, 1, 0, 0), (:unrecorded, 0, 0, 0)]
 }
 
 test "the time between the last reading and delivery is unrecorded" {
-  expect periods_of([measured(50)], minute(1)) == []
-  expect periods_of([measured(50)], minute(9))
-    == [Period { ..period(:unrecorded, 1, 0), end: minute(9) }]
-  expect periods_of([], minute(9)) == [Period { ..period(:unrecorded, 0, 0), end: minute(9) }]
-  expect periods_of([], minute(0)) == []
+  expect periods_of([measured(50)], at(8, 1)) == []
+  expect periods_of([measured(50)], at(8, 9))
+    == [Period { ..period(:unrecorded, 1, 0), end: at(8, 9) }]
+  expect periods_of([], at(8, 9)) == [Period { ..period(:unrecorded, 0, 0), end: at(8, 9) }]
+  expect periods_of([], at(8, 0)) == []
 }
 
 test "a delivery time that's too early hides nothing" {
-  expect periods_of([measured(50), measured(99)], minute(0)) == [period(:too_warm, 1, 1, 99)]
-  expect periods_of([measured(50), measured(99)], minute(-5)) fails DeliveredBeforeStart { .. }
+  expect periods_of([measured(50), measured(99)], at(8, 0)) == [period(:too_warm, 1, 1, 99)]
+  expect periods_of([measured(50), measured(99)], at(7, 55)) fails DeliveredBeforeStart { .. }
 }
 
 test "a warm reading is listed even if its time is beyond the end of the clock" {
-  schedule = Schedule { start: minute(0), interval: 24h * 365 * 10_000 }
+  schedule = Schedule { start: at(8, 0), interval: 24h * 365 * 10_000 }
   trip = Trip { schedule, readings: [measured(50), measured(50), measured(50), measured(99)] }
-  expect trip.periods_outside(chilled, minute(1)).map(each => each.first) == [3]
+  expect trip.periods_outside(chilled, at(8, 1)).map(each => each.first) == [3]
 }
 
 test "handovers at the two ends of the clock are listed like any others" {
-  (first, last) = (minute(0) - 24h * 365 * 20_000, minute(0) + 24h * 365 * 20_000)
-  schedule = Schedule { start: minute(0), interval: 24h * 365 * 10_000 }
+  (first, last) = (at(8, 0) - 24h * 365 * 20_000, at(8, 0) + 24h * 365 * 20_000)
+  schedule = Schedule { start: at(8, 0), interval: 24h * 365 * 10_000 }
   trip = Trip { schedule, readings: List.filled(4, measured(99)) }
   periods = trip.periods_outside(chilled, last, picked_up: first)
-  expect periods.map(found => (found.start, found.count)) == [(first, 0), (minute(0), 2), (last, 2)]
+  expect periods.map(found => (found.start, found.count)) == [(first, 0), (at(8, 0), 2), (last, 2)]
 }
 
 const hovering = readings_of([79, 81, 80, 83, 79, 78, 82, 79])
@@ -99,7 +96,7 @@ const patchy = readings_of([none, 90, none, none, 94, 75, 91, none])
 
 test "nothing is joined without a gap, or with one that's shorter than the interval" {
   apart = [period(:too_warm, 1, 1, 81), period(:too_warm, 3, 1, 83), period(:too_warm, 6, 1, 82)]
-  expect periods_of(hovering, minute(8)) == apart
+  expect periods_of(hovering, at(8, 8)) == apart
   expect periods_with_gap(hovering, each(0s, 59s)) == apart
 }
 
@@ -135,18 +132,18 @@ test "cold periods are joined too, but not to a warm one" {
 
 test "missed and unrecorded time aren't joined" {
   trip = Trip { schedule: every_minute(), readings: readings_of([45, none, 45, none, 90]) }
-  expect trip.periods_outside(chilled, minute(7), gap: 1h) == [
+  expect trip.periods_outside(chilled, at(8, 7), gap: 1h) == [
     period(:missed, 1, 1),
     period(:missed, 3, 1),
     period(:too_warm, 4, 1, 90),
-    Period { ..period(:unrecorded, 5, 0), end: minute(7) },
+    Period { ..period(:unrecorded, 5, 0), end: at(8, 7) },
   ]
 }
 
 test "with a gap, a fine trip still has no periods, and a delivery before the start is refused" {
   trip = Trip { schedule: every_minute(), readings: List.filled(60, measured(45)) }
-  expect trip.periods_outside(chilled, minute(60), gap: 1h) == []
-  expect trip.periods_outside(chilled, minute(-1), gap: 1h) fails DeliveredBeforeStart { .. }
+  expect trip.periods_outside(chilled, at(9, 0), gap: 1h) == []
+  expect trip.periods_outside(chilled, at(7, 59), gap: 1h) fails DeliveredBeforeStart { .. }
 }
 
 test "joining never hides a freeze between warm periods, or warmth between cold ones" {
@@ -166,11 +163,10 @@ test "joining never hides a freeze between warm periods, or warmth between cold 
 }
 
 test "periods beyond the end of the clock are still as far apart as their readings" {
-  schedule = Schedule { start: minute(0), interval: 24h * 365 * 10_000 }
+  schedule = Schedule { start: at(8, 0), interval: 24h * 365 * 10_000 }
   trip = Trip { schedule, readings: readings_of([50, 50, 99, 50, 99]) }
-  expect trip.periods_outside(chilled, minute(1), each(0s, 1h)).map(found => found.first) == [2, 4]
-  expect trip.periods_outside(chilled, minute(1), schedule.interval).map(found => found.count)
-    == [3]
+  expect trip.periods_outside(chilled, at(8, 1), each(0s, 1h)).map(found => found.first) == [2, 4]
+  expect trip.periods_outside(chilled, at(8, 1), schedule.interval).map(found => found.count) == [3]
 }
 
 test "a negative gap is a caller's mistake" {
@@ -198,12 +194,12 @@ fn readings_at(levels: [Level?]) -> List<Reading> {
 // The list that's expected without a gap.
 fn grouped_by_hand(levels: [Level?], handovers: Handovers) -> List<Period> {
   var expected = List<Period>(), first = 0
-  if handovers.picked_up is some(pickup) and pickup < minute(0) {
+  if handovers.picked_up is some(pickup) and pickup < at(8, 0) {
     expected.push(Period { ..period(:unrecorded, 0, 0), start: pickup })
   }
 
-  keys = List.filled_by(levels.size, at => {
-    (handovers.passed_at(minute(at)), levels[at].map(n => Int(n > 8) - Int(n < 2)))
+  keys = List.filled_by(levels.size, index => {
+    (handovers.passed_at(at(8, index)), levels[index].map(n => Int(n > 8) - Int(n < 2)))
   })
 
   for group in keys.chunks_by(key => key) {
@@ -219,7 +215,7 @@ fn grouped_by_hand(levels: [Level?], handovers: Handovers) -> List<Period> {
     first += group.size
   }
 
-  if handovers.delivered > minute(first) {
+  if handovers.delivered > at(8, first) {
     expected.push(Period { ..period(:unrecorded, first, 0), end: handovers.delivered })
   }
 
@@ -232,9 +228,9 @@ test "the periods agree with grouping the readings" (
   pickup: i8?,
 ) {
   readings = readings_at(levels)
-  picked_up = pickup.map(steps => minute(0) + 20s * steps)
-  handovers = Handovers { picked_up, delivered: minute(readings.size + minutes_late) }
-  if handovers.delivered < minute(0) {
+  picked_up = pickup.map(steps => at(8, 0) + 20s * steps)
+  handovers = Handovers { picked_up, delivered: at(8, readings.size + minutes_late) }
+  if handovers.delivered < at(8, 0) {
     expect handovers.list(readings) fails DeliveredBeforeStart { .. }
   } else if picked_up is some(moment) and moment > handovers.delivered {
     expect handovers.list(readings) fails PickedUpAfterDelivery { .. }
@@ -252,12 +248,12 @@ fn joined_by_hand(
 ) -> List<Period> {
   var periods = List<Period>()
   for part in parts {
-    if periods.find_last_where(earlier => earlier.concern != :missed) is some(at)
-        and periods[at].concern == part.concern
+    if periods.find_last_where(earlier => earlier.concern != :missed) is some(index)
+        and periods[index].concern == part.concern
         and part.concern != :unrecorded
-        and handovers.passed_at(periods[at].start) == handovers.passed_at(part.start)
-        and part.start - periods[at].end <= gap {
-      first = periods[at].first
+        and handovers.passed_at(periods[index].start) == handovers.passed_at(part.start)
+        and part.start - periods[index].end <= gap {
+      first = periods[index].first
       inside = readings[first..part.first + part.count]
       temperatures = inside.filter_map(reading => if reading is :measured(now) {
         some(now.temperature)
@@ -266,7 +262,7 @@ fn joined_by_hand(
       })
 
       worst = if part.concern == :too_cold { temperatures.min() } else { temperatures.max() }
-      periods.truncate(at)
+      periods.truncate(index)
       periods.push(Period {
         ..period(part.concern, first, inside.size, worst),
         within_range: temperatures.count(temperature => 20 <= temperature <= 80),
@@ -283,11 +279,11 @@ fn joined_by_hand(
 test "every short trip agrees with joining its periods by hand" {
   choices = readings_of([none, 10, 19, 50, 81, 90])
   gap = each(0s, 59s, 1m, 119s, 2m, 3m, 1h)
-  handovers = Handovers { picked_up: none, delivered: minute(5) }
+  handovers = Handovers { picked_up: none, delivered: at(8, 5) }
   for code in 0..choices.size.pow(5) {
-    readings = List.filled_by(5, at => choices[code / choices.size.pow(at) % choices.size])
+    readings = List.filled_by(5, index => choices[code / choices.size.pow(index) % choices.size])
     expect periods_with_gap(readings, gap)
-      == joined_by_hand(periods_of(readings, minute(5)), readings, gap, handovers)
+      == joined_by_hand(periods_of(readings, at(8, 5)), readings, gap, handovers)
   }
 }
 
@@ -295,13 +291,10 @@ test "every short trip agrees with listing it by hand, wherever its handovers ar
   choices: List<Level?> = [none, 1, 5, 9]
   (gap, halves) = (each(0s, 1m, 1h), each(0..10))
   for pickup in -1..=halves {
-    handovers = Handovers {
-      picked_up: minute(0) + 30s * pickup,
-      delivered: minute(0) + 30s * halves,
-    }
+    handovers = Handovers { picked_up: at(8, 0) + 30s * pickup, delivered: at(8, 0) + 30s * halves }
 
     for code in 0..choices.size.pow(4) {
-      levels = List.filled_by(4, at => choices[code / choices.size.pow(at) % choices.size])
+      levels = List.filled_by(4, index => choices[code / choices.size.pow(index) % choices.size])
       readings = readings_at(levels)
       expect handovers.list(readings, gap)
         == joined_by_hand(grouped_by_hand(levels, handovers), readings, gap, handovers)
@@ -316,7 +309,7 @@ test "longer trips agree with joining by hand" (
   steps: u8,
 ) {
   readings = readings_at(levels)
-  delivered = minute((readings.size + minutes_late).abs())
+  delivered = at(8, (readings.size + minutes_late).abs())
   handovers = Handovers {
     picked_up: journey_minutes.map(count => delivered - 1m * count),
     delivered,

@@ -1,6 +1,6 @@
 import sim
 import ./reading { Lid }
-import ./tests/samples { Stretches, every_minute, measured, readings_of, wild }
+import ./tests/helpers/samples { Stretches, every_minute, measured, readings_of, wild }
 
 test "a short trip, worked by hand" {
   var recorder = Recorder(64, every_minute())

@@ -3,7 +3,7 @@ import crc
 import sim
 import ./reading { Measurement }
 import ./recorder { Recorder }
-import ./tests/samples { Stretches, every_minute, measured, readings_of, wild }
+import ./tests/helpers/samples { Stretches, every_minute, measured, readings_of, wild }
 
 fn packed(readings: [Reading], schedule: Schedule = every_minute()) -> List<u8> {
   var recorder = Recorder(32 + 4 * readings.size, schedule)

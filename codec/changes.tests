@@ -1,6 +1,4 @@
-fn measured(temperature: i16, lid: Lid = :closed, jolt: u8 = 0) -> Reading {
-  :measured(Measurement { temperature, lid, jolt })
-}
+import ../tests/helpers/samples { measured }
 
 fn after(readings: [Reading]) -> Predictor {
   var predictor = Predictor()

@@ -1,4 +1,4 @@
-import ../tests/samples { every_minute }
+import ../tests/helpers/samples { every_minute }
 
 data Cut {}
 

@@ -1,4 +1,4 @@
-import ../tests/samples { every_minute }
+import ../tests/helpers/samples { every_minute }
 
 // A store for a memory of 32 bytes, laid out by hand. Mark 0 has the first two bytes of codes, and
 // mark 1 has all three.

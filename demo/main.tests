@@ -1,4 +1,6 @@
 import system { FakeLog, FakeStdout }
+import ../tests/helpers/deliveries { readings_in }
+import ../tests/helpers/samples { at, every_minute, measured }
 
 test "the long stop and the loose plug are reported, and the short stops aren't" {
   var stdout = FakeStdout.new()
@@ -16,14 +18,12 @@ test "the long stop and the loose plug are reported, and the short stops aren't"
     """
 }
 
-const every_minute = Schedule { start: Moment.from_seconds(1_800_000_000), interval: 1m }
-
 test "a reading that's refused as too early is reported with its temperature" {
-  var stdout = FakeStdout.new(), recorder = Recorder(4096, every_minute)
+  var stdout = FakeStdout.new(), recorder = Recorder(4096, every_minute())
   with Console = edit stdout {
-    log(edit recorder, :measured(Measurement { temperature: 45 }), every_minute.start)
-    log(edit recorder, :measured(Measurement { temperature: 250 }), every_minute.start + 20s)
-    log(edit recorder, :missed, every_minute.start + 25s)
+    log(edit recorder, measured(45), at(8, 0))
+    log(edit recorder, measured(250), at(8, 0, 20))
+    log(edit recorder, :missed, at(8, 0, 25))
   }
 
   expect recorder.count == 1
@@ -37,15 +37,15 @@ test "a reading that's refused as too early is reported with its temperature" {
 type Offers = List<(Temperature, i8)> where it.size <= 40
 
 test "whatever the clock does, each reading is either kept or reported" (offers: Offers) {
-  var recorder = Recorder(4096, every_minute), now = every_minute.start
+  var recorder = Recorder(4096, every_minute()), now = at(8, 0)
   for (temperature, seconds) in offers {
     now += 1s * seconds
-    reading = Reading.measured(Measurement { temperature })
+    reading = measured(temperature)
     var stdout = FakeStdout.new()
     count = recorder.count
     with Console = edit stdout { log(edit recorder, reading, now) }
     if recorder.count > count {
-      expect Trip.unpack(recorder.pack()).readings.last() == reading and stdout.out.is_empty()
+      expect readings_in(recorder).last() == reading and stdout.out.is_empty()
     } else {
       expect stdout.out.ends_with(" {degrees(temperature)}\n")
     }

@@ -2,8 +2,8 @@
 // 08:00, with a reading due every minute.
 
 import ../coolbox { DeliveredBeforeStart, Full, NeedsMoment, Reading, Recorder, Schedule, TooEarly }
-import ./rounds { at, listed, readings_in }
-import ./samples { every_minute, measured, wild }
+import ./helpers/deliveries { listed, readings_in }
+import ./helpers/samples { at, every_minute, measured, wild }
 
 fn warm_after_a_sleep() -> Recorder {
   var recorder = Recorder(4096, every_minute())

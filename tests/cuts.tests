@@ -1,9 +1,9 @@
 // Saves that don't finish, because the power goes or a write fails.
 
 import ../coolbox { Damaged, Reading, Recorder, Schedule }
-import ./loggers { Logger, is_same_trip, warm_after_a_cut }
-import ./rounds { at, listed, readings_in }
-import ./samples { Stretch, every_minute, measured, readings_of }
+import ./helpers/loggers { Logger, is_same_trip, warm_after_a_cut }
+import ./helpers/deliveries { listed, readings_in }
+import ./helpers/samples { Stretch, at, every_minute, measured, readings_of }
 
 const two_readings: List<Reading> = [measured(45), measured(46)]
 

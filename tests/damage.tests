@@ -4,9 +4,9 @@ import codec
 import crc
 import sim
 import ../coolbox { Damaged, Full, Recorder }
-import ./loggers { Logger, is_same_trip, warm_after_a_cut }
-import ./rounds { at, readings_in }
-import ./samples { Stretch, every_minute, measured, readings_of, wild }
+import ./helpers/loggers { Logger, is_same_trip, warm_after_a_cut }
+import ./helpers/deliveries { readings_in }
+import ./helpers/samples { Stretch, at, every_minute, measured, readings_of, wild }
 
 fn expect_same_or_damaged(store: [u8], saved: Recorder) {
   resumed = Recorder.resume(store) catch Damaged { return }

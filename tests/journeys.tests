@@ -1,13 +1,8 @@
 // Lists of periods for a journey that doesn't begin and end just when the readings do.
 
-import ../coolbox {
-  AllowedRange, Concern, DeliveredBeforeStart, Period, PickedUpAfterDelivery, Reading, Schedule,
-  Temperature, Trip,
-}
-import ./rounds { at }
-import ./samples { measured }
-
-const chilled = AllowedRange { low: 20, high: 80 }
+import ../coolbox { DeliveredBeforeStart, Period, PickedUpAfterDelivery, Reading, Schedule, Trip }
+import ./helpers/deliveries { chilled, outline }
+import ./helpers/samples { at, measured }
 
 fn trip_from(start: Moment, readings: [Reading]) -> Trip {
   Trip { schedule: Schedule { start, interval: 1m }, readings }
@@ -24,10 +19,6 @@ fn unrecorded(start: Moment, end: Moment, first: Size = 0) -> Period {
     within_range: 0,
     missed: 0,
   }
-}
-
-fn outline(periods: [Period]) -> List<(Concern, Moment, Moment, Temperature?)> {
-  periods.map(period => (period.concern, period.start, period.end, period.worst))
 }
 
 fn calm_hour_from_nine() -> Trip { trip_from(at(9, 0), List.filled(60, measured(45))) }

@@ -6,7 +6,7 @@ import crc
 import ../reading { Lid, Measurement, Reading, Schedule }
 import ../recorder { Recorder }
 import ../trip { Trip }
-import ./samples { Stretch, Stretches, every_minute, readings_of }
+import ./helpers/samples { Stretch, Stretches, every_minute, readings_of }
 
 // Bits are kept as text, in the order that they're written.
 fn binary(number: Int, width: Int) -> Text {

@@ -2,9 +2,9 @@
 
 import sim
 import ../coolbox { Full, NeedsMoment, NoTrip, Reading, Recorder, TooEarly }
-import ./loggers { Logger, is_same_trip, warm_after_a_cut }
-import ./rounds { at, listed, readings_in }
-import ./samples { Stretches, every_minute, measured, readings_of, wild }
+import ./helpers/loggers { Logger, is_same_trip, warm_after_a_cut }
+import ./helpers/deliveries { listed, readings_in }
+import ./helpers/samples { Stretches, at, every_minute, measured, readings_of, wild }
 
 test "the time without power is listed as missed" {
   recorder = warm_after_a_cut().recorder

@@ -1,11 +1,14 @@
-// Readings for the other tests to use.
+// Moments and readings for the other tests to use.
 
 import random
-import ../reading { Lid, Measurement, Reading, Schedule }
+import ../../reading { Lid, Measurement, Reading, Schedule }
 
-pub fn every_minute() -> Schedule {
-  Schedule { start: Moment.from_seconds(1_800_000_000), interval: 1m }
+// A time of the day on which the tests' trips start. The minutes can be negative, or over 59.
+pub fn at(hour: Int, minute: Int, second: Int = 0) -> Moment {
+  Moment.from_seconds(1_800_000_000) + 1h * (hour - 8) + 1m * minute + 1s * second
 }
+
+pub fn every_minute() -> Schedule { Schedule { start: at(8, 0), interval: 1m } }
 
 pub fn measured(temperature: i16, lid: Lid = :closed, jolt: u8 = 0) -> Reading {
   :measured(Measurement { temperature, lid, jolt })

@@ -1,8 +1,7 @@
 // A logger with a store, for the tests of saving and resuming.
 
-import ../coolbox { Reading, Recorder, Schedule }
-import ./rounds { at }
-import ./samples { every_minute, measured }
+import ../../coolbox { Reading, Recorder, Schedule }
+import ./samples { at, every_minute, measured }
 
 pub data Logger { recorder: Recorder, store: List<u8> }
 
