@@ -14,6 +14,15 @@ pub fn measured(temperature: i16, lid: Lid = :closed, jolt: u8 = 0) -> Reading {
   :measured(Measurement { temperature, lid, jolt })
 }
 
+// A reading with no temperature is missed.
+pub fn with_temperatures(temperatures: [i16?]) -> List<Reading> {
+  temperatures.map(given => if given is some(temperature) {
+    measured(temperature)
+  } else {
+    :missed
+  })
+}
+
 // Each of these is as far as it can be from the one before.
 pub fn wild(index: Int) -> Reading {
   if index % 2 == 0 { measured(-0x8000, :open, 255) } else { measured(0x7fff, :closed, 0) }
