@@ -1,7 +1,7 @@
 // Saves that don't finish, because the power goes or a write fails.
 
-import ../coolbox { Damaged, Reading, Recorder, Schedule }
-import ./helpers/loggers { Logger, is_same_trip, warm_after_a_cut }
+import ../coolbox { Reading, Recorder, Schedule }
+import ./helpers/loggers { Logger, expect_one_of_or_damaged, is_same_trip, warm_after_a_cut }
 import ./helpers/deliveries { listed, readings_in }
 import ./helpers/samples { Stretch, at, every_minute, measured, readings_of }
 
@@ -70,10 +70,8 @@ test "a cut in a first save gives the new trip, the earlier one whole, or a refu
   earlier = copy logger.recorder
   logger.recorder = Recorder(4096, Schedule { start: at(12, 0), interval: 1m })
   logger.recorder.record_at(measured(50), at(12, 0))
-  logger.cut_everywhere((edit cut) => {
-    resumed = Recorder.resume(cut.store) catch Damaged { return }
-    expect is_same_trip(resumed, earlier) or is_same_trip(resumed, logger.recorder)
-  })
+  trips = [earlier, copy logger.recorder]
+  logger.cut_everywhere((edit cut) => expect_one_of_or_damaged(cut.store, trips))
 
   expect logger.save() <= 104
   logger.resume()
@@ -87,17 +85,17 @@ fn undo_locks(edit logger: Logger, count: Int) {
   expect not logger.save_until(0, 1)
 }
 
-test "two or three cuts in first saves give no mixture either" {
+test "two or three cuts in first saves give the new trip, the earlier one whole, or a refusal" {
   var logger = warm_after_a_cut(64)
   earlier = copy logger.recorder
   if each(true, false) { logger.store.fill(each(u8(0), 255)) }
   logger.recorder = Recorder(64, Schedule { start: at(each(8, 12), 0), interval: 1m })
   logger.recorder.record(measured(50))
   locks = each(1, 2)
+  trips = [earlier, copy logger.recorder]
   logger.cut_everywhere((edit cut) => {
     undo_locks(edit cut, locks)
-    resumed = Recorder.resume(cut.store) catch Damaged { return }
-    expect is_same_trip(resumed, earlier) or is_same_trip(resumed, logger.recorder)
+    expect_one_of_or_damaged(cut.store, trips)
   })
 }
 
@@ -108,12 +106,6 @@ fn about_to_save_a_warm_hour() -> Logger {
   _ = logger.save()
   for _ in 0..60 { logger.recorder.record(measured(250)) }
   logger
-}
-
-// The new trips have no readings.
-fn expect_earlier_new_or_damaged(store: [u8], earlier: Recorder) {
-  resumed = Recorder.resume(store) catch Damaged { return }
-  expect resumed.count == 0 or is_same_trip(resumed, earlier)
 }
 
 test "two cuts in first saves don't take the warm hour from the earlier trip" {
@@ -127,14 +119,15 @@ test "two cuts in first saves don't take the warm hour from the earlier trip" {
     logger.cut_at_place(place, left)
   }
 
-  expect_earlier_new_or_damaged(logger.store, earlier)
+  expect_one_of_or_damaged(logger.store, [earlier, logger.recorder])
 }
 
-test "nor do they change it if the cuts are elsewhere, or if there's a third" {
+test "two or three cuts in first saves don't change an earlier trip whose last save was cut" {
   var logger = about_to_save_a_warm_hour()
   expect not logger.save_until(each(0..logger.next_save_size()), each(u8(0), 1, 255))
   earlier = Recorder.resume(logger.store)
   logger.recorder = Recorder(4096, every_minute())
+  trips = [earlier, copy logger.recorder]
   locks = each(1, 2)
   for cut in 0..logger.next_save_size() {
     for left in [u8(0), 1, 255] {
@@ -142,7 +135,7 @@ test "nor do they change it if the cuts are elsewhere, or if there's a third" {
       expect not again.save_until(cut, left)
       again.recorder = Recorder(4096, every_minute())
       undo_locks(edit again, locks)
-      expect_earlier_new_or_damaged(again.store, earlier)
+      expect_one_of_or_damaged(again.store, trips)
     }
   }
 }

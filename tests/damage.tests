@@ -4,21 +4,17 @@ import codec
 import crc
 import sim
 import ../coolbox { Damaged, Full, Recorder }
-import ./helpers/loggers { Logger, is_same_trip, warm_after_a_cut }
+import ./helpers/loggers { Logger, expect_one_of_or_damaged, is_same_trip, warm_after_a_cut }
 import ./helpers/deliveries { readings_in }
 import ./helpers/samples { Stretch, at, every_minute, measured, readings_of, wild }
 
-fn expect_same_or_damaged(store: [u8], saved: Recorder) {
-  resumed = Recorder.resume(store) catch Damaged { return }
-  expect is_same_trip(resumed, saved)
-}
-
 fn change_each_byte(logger: Logger) {
   var store = copy logger.store
+  saved = [copy logger.recorder]
   for place in 0..store.size {
     for byte in 0..256 {
       store[place] = u8(byte)
-      expect_same_or_damaged(store, logger.recorder)
+      expect_one_of_or_damaged(store, saved)
     }
 
     store[place] = logger.store[place]
@@ -32,7 +28,7 @@ test "one changed byte gives the last save or a refusal, and never the save befo
 }
 
 // The cut leaves the two marks different, and the next save has no reading to add.
-test "so it does after a save that only makes up for a cut" {
+test "one changed byte gives the last save or a refusal, even if that only made up for a cut" {
   var logger = warm_after_a_cut(64)
   logger.recorder.record_at(measured(94), at(8, 51))
   expect not logger.save_until(logger.next_save_size() - each(22, 21, 20), each(u8(0), 1))

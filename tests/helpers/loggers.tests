@@ -1,6 +1,6 @@
 // A logger with a store, for the tests of saving and resuming.
 
-import ../../coolbox { Reading, Recorder, Schedule }
+import ../../coolbox { Damaged, Reading, Recorder, Schedule }
 import ./samples { at, every_minute, measured }
 
 pub data Logger { recorder: Recorder, store: List<u8> }
@@ -91,4 +91,10 @@ pub fn is_same_trip(a: Recorder, b: Recorder) -> Bool {
     and a.count == b.count
     and a.memory_size() == b.memory_size()
     and a.guaranteed_readings() == b.guaranteed_readings()
+}
+
+// Resuming has to give one of these trips, or refuse the store as damaged.
+pub fn expect_one_of_or_damaged(store: [u8], trips: [Recorder]) {
+  resumed = Recorder.resume(store) catch Damaged { return }
+  expect trips.any(trip => is_same_trip(resumed, trip))
 }
