@@ -262,6 +262,6 @@ No reading and no bytes can make the package panic, short of running out of memo
 - **Three or more cuts in first saves, with no finished save between them, are left to the store's CRC-32s.** So are such cuts over a store that couldn't be resumed from, and damage to more than one byte. The CRC-32s are checked on every resume, and some runs of three cuts are tested.
 - A save never allocates, unless `write` does. The compiler checks that with a `write` that stores into a list. That resuming allocates just `memory_size` bytes is only tested.
 - Resuming records each reading again, so its time grows with their number, by about a second for each megabyte of the calmest trip. test/resume_time.stet resumes the two million that 4,096 bytes can hold, and allows a second.
-- The time that listing takes is only tested. test/joining_time.stet lists a million readings with a gap of a minute and of 100 years, and allows a second for each.
+- The time that listing takes is only tested. test/listing_time.stet lists a million readings with a gap of a minute and of 100 years, and allows a second for each.
 - A memory under 22 bytes, an interval that isn't positive, a negative gap, or a range whose low limit is above its high one is a caller's mistake, and panics where the value is made.
-- test/install.sh adds the package to an empty project, expects no warning about a loop or a panic, and runs the three examples above. It also gives the saving logger generated steps of its clock, and expects each reading to be saved or reported. On larger EEPROMs, it expects that logger to resume the same trip. test/server_warning.sh expects the warning about `max_readings`.
+- test/install.sh adds the package to an empty project, and expects no warning about a loop or a panic. test/readme.sh runs the three examples above. examples/saving_logger.tests gives the saving logger generated steps of its clock, and expects each reading to be saved or reported. On larger EEPROMs, it expects that logger to resume the same trip. test/server_warning.sh expects the warning about `max_readings`.

@@ -1,5 +1,5 @@
-// Times the built library on listing a million readings with a gap. Staff wait for that at the
-// counter.
+// Times the built library on listing a million readings, with short and long gaps, and with a
+// pickup before the start or halfway through. Staff wait for that at the counter.
 
 import coolbox { AllowedRange, Measurement, Period, Reading, Schedule, Temperature, Trip }
 

@@ -1,0 +1,42 @@
+#!/bin/sh
+# Runs README.md's examples in a user's project, and expects the output that it shows.
+set -eu
+
+package=$PWD
+project=$(mktemp -d)
+trap 'rm -rf "$project"' EXIT
+
+stet new "$project/tool" tool empty >/dev/null
+cd "$project/tool"
+stet add "$package" lab/coolbox >/dev/null
+
+# Prints README.md's block in the language $1 that has the number $2.
+block() {
+  awk -v fence="\`\`\`$1" -v number="$2" '
+    $0 == "```" { inside = 0 }
+    inside { print }
+    $0 == fence { inside = ++seen == number }' "$package/README.md"
+}
+
+for number in 1 2 3; do
+  block stet $number >src/main.stet
+  block text $number >expected.txt
+  stet build src/main.stet --dev -o example
+  ./example | diff expected.txt -
+done
+
+# The first example's second reading is too early.
+block text 1 | grep 'too early.* 4\.6 °C'
+
+# The saving logger prints the same on any EEPROM that's large enough. Its store has 4,140 bytes.
+block text 3 >expected.txt
+for size in 4140 4141 8192; do
+  block stet 3 | sed "s/List.filled(.*, u8(255))/List.filled($size, u8(255))/" >src/main.stet
+  grep -q "List.filled($size, " src/main.stet
+  stet build src/main.stet --dev -o example
+  ./example | diff expected.txt -
+done
+
+# It's the logger that examples/saving_logger.tests tests.
+block stet 3 | sed 's|^import lab/coolbox|import coolbox|' >shown.stet
+sed -n '/^import/,$p' "$package/examples/saving_logger.stet" | diff shown.stet -
