@@ -1,5 +1,5 @@
 import ./tests/helpers/deliveries { chilled, outline }
-import ./tests/helpers/samples { at, measured }
+import ./tests/helpers/samples { at, every_minute, measured }
 
 test "the longest trip that four kilobytes hold comes back, and its end is reported" {
   start = at(8, 0)
@@ -16,6 +16,19 @@ test "the longest trip that four kilobytes hold comes back, and its end is repor
   delivered = start + 24h * 30
   expect outline(unpacked.periods_outside(chilled, delivered))
     == [(:unrecorded, start + 1s * recorder.count, delivered, none)]
+}
+
+test "a memory with room for one reading lists the time on both sides of it as unrecorded" {
+  var recorder = Recorder(26, every_minute())
+  recorder.record(measured(90))
+  expect recorder.record(measured(90)) fails Full {}
+
+  unpacked = Trip.unpack(recorder.pack())
+  expect outline(unpacked.periods_outside(chilled, at(8, 10), picked_up: at(7, 55))) == [
+    (:unrecorded, at(7, 55), at(8, 0), none),
+    (:too_warm, at(8, 0), at(8, 1), 90),
+    (:unrecorded, at(8, 1), at(8, 10), none),
+  ]
 }
 
 test "failures say what went wrong" {

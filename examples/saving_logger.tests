@@ -28,6 +28,34 @@ test "a warm hour is reported, and the trip isn't fine, after the clock goes bac
   expect outline(periods) == [(:unrecorded, at(10, 0), at(11, 0), none)]
 }
 
+test "a trip that's lost to a flipped bit is reported, and its time is listed as unrecorded" {
+  var eeprom = blank(8192), recorder = power_up(eeprom, at(8, 0))
+  for minute in 0..60 {
+    log(edit recorder, edit eeprom, measured(250), at(8, minute))
+  }
+
+  eeprom.bytes[66] ^= 1
+  recorder = power_up(eeprom, at(9, 0))
+  for minute in 0..60 { log(edit recorder, edit eeprom, measured(45), at(9, minute)) }
+
+  trip = Trip.unpack(power_up(eeprom, at(10, 0)).pack())
+  expect printed().size == 2 and printed()[1].starts_with("the earlier trip is lost")
+  expect trip.schedule.start == at(9, 0) and trip.readings.size == 60
+  expect outline(trip.periods_outside(chilled, at(10, 0), picked_up: at(8, 0)))
+    == [(:unrecorded, at(8, 0), at(9, 0), none)]
+}
+
+test "a clock that jumps ten years is reported as a full memory, which is saved" {
+  var eeprom = blank(8192), recorder = power_up(eeprom, at(8, 0))
+  later = at(8, 0) + 24h * 3653
+  log(edit recorder, edit eeprom, measured(45), at(8, 0))
+  log(edit recorder, edit eeprom, measured(45), later)
+
+  resumed = power_up(eeprom, later)
+  expect printed() == ["starting a trip", "the memory is full"]
+  expect resumed.count == 2_080_577 and resumed.guaranteed_readings() == 0
+}
+
 type Offers = List<(Temperature, i8)> where it.size <= 40
 
 test "whatever the clock does, each reading is either saved or reported" (offers: Offers) {

@@ -1,7 +1,9 @@
 // Whole trips of a logger that gives each reading's moment. Those that are worked by hand start at
 // 08:00, with a reading due every minute.
 
-import ../coolbox { DeliveredBeforeStart, Full, NeedsMoment, Reading, Recorder, Schedule, TooEarly }
+import ../coolbox {
+  DeliveredBeforeStart, Full, NeedsMoment, Reading, Recorder, Schedule, TooEarly, Trip,
+}
 import ./helpers/deliveries { listed, readings_in }
 import ./helpers/samples { at, every_minute, measured, wild }
 
@@ -62,6 +64,15 @@ test "the promise is kept if every second reading is skipped and the rest are sh
   for index in 0..582 { recorder.record_at(wild(index), at(8, 1 + 2 * index)) }
   expect readings_in(recorder)
     == List.filled_by(1164, index => if index % 2 == 0 { :missed } else { wild(index / 2) })
+}
+
+test "skipped due times count toward the limit on unpacking" {
+  var recorder = Recorder(4096, every_minute())
+  recorder.record_at(measured(45), at(8, 0))
+  recorder.record_at(measured(45), at(9, 0))
+  expect Trip.unpack(recorder.pack(), max_readings: 61).readings
+    == [measured(45)] + List.filled(59, Reading.missed) + [measured(45)]
+  expect Trip.unpack(recorder.pack(), max_readings: 60) fails :too_many_readings(60)
 }
 
 test "a memory that fills up in a pause keeps the missed readings, and is then just full" {

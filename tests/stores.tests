@@ -1,7 +1,7 @@
 // Saves that finish, and what resuming makes of them.
 
 import sim
-import ../coolbox { Full, NeedsMoment, NoTrip, Reading, Recorder, TooEarly }
+import ../coolbox { Damaged, Full, NeedsMoment, NoTrip, Reading, Recorder, TooEarly }
 import ./helpers/loggers { Logger, is_same_trip, warm_after_a_cut }
 import ./helpers/deliveries { listed, readings_in }
 import ./helpers/samples { Stretches, at, every_minute, measured, readings_of, wild }
@@ -68,6 +68,18 @@ test "a blank store holds no trip, until an empty one is saved there" {
   expect logger.save() <= 100
   logger.resume()
   expect readings_in(logger.recorder) == [] and logger.recorder.guaranteed_readings() == promised
+}
+
+test "a store is resumed with its own memory's size, and never with a larger one's" {
+  var logger = Logger(64)
+  logger.store = List.filled(8192, u8(255))
+  for _ in 0..20 { logger.recorder.record(measured(45)) }
+  _ = logger.save()
+  expect Recorder.store_size(4096) == 4140
+  expect Recorder.resume(logger.store[..4140]) fails Damaged(_)
+
+  resumed = Recorder.resume(logger.store[..108])
+  expect readings_in(resumed) == List.filled(20, measured(45)) and resumed.memory_size() == 64
 }
 
 // The readings between two saves are from one to hundreds.

@@ -3,7 +3,7 @@
 
 import ../../coolbox { DeliveredBeforeStart, PickedUpAfterDelivery, Reading, Schedule, Trip }
 import ../helpers/deliveries { chilled, outline, trip_of, unrecorded }
-import ../helpers/samples { at, measured }
+import ../helpers/samples { at, measured, with_temperatures }
 
 fn calm_hour_from_nine() -> Trip { trip_of(List.filled(60, measured(45)), start: at(9, 0)) }
 
@@ -81,6 +81,13 @@ test "an unbroken stretch is split at the first reading that's due from delivery
   silent = trip_of(List.filled(4, Reading.missed))
   expect outline(silent.periods_outside(chilled, at(8, 2), gap))
     == [(:missed, at(8, 0), at(8, 2), none), (:missed, at(8, 2), at(8, 4), none)]
+}
+
+test "a journey in which no reading is due still splits a period, and only once" {
+  trip = trip_of(with_temperatures([90, 91, 92, 93]))
+  (picked_up, delivered) = each((at(8, 2), at(8, 2)), (at(8, 1, 10), at(8, 1, 50)))
+  expect outline(trip.periods_outside(chilled, delivered, 1h, picked_up))
+    == [(:too_warm, at(8, 0), at(8, 2), 91), (:too_warm, at(8, 2), at(8, 4), 93)]
 }
 
 test "nothing is joined across the pickup or the delivery" {

@@ -2,8 +2,8 @@
 
 import sim
 import tasks
-import ../../coolbox { DeliveredBeforeStart, Period, Schedule, Trip }
-import ../helpers/deliveries { chilled, period, trip_of, unrecorded }
+import ../../coolbox { AllowedRange, DeliveredBeforeStart, Period, Schedule, Trip }
+import ../helpers/deliveries { chilled, outline, period, trip_of, unrecorded }
 import ../helpers/samples { at, measured, with_temperatures }
 
 const hovering = trip_of(with_temperatures([79, 81, 80, 83, 79, 78, 82, 79]))
@@ -20,6 +20,17 @@ test "warm periods are joined if they're at most the gap apart" {
     == [Period { ..period(:too_warm, 1, 3, 83), within_range: 1 }, period(:too_warm, 6, 1, 82)]
   expect hovering.periods_outside(chilled, at(8, 8), 2m)
     == [Period { ..period(:too_warm, 1, 6, 83), within_range: 3 }]
+}
+
+test "the gap is a time, whatever the interval" {
+  schedule = Schedule { start: at(8, 0), interval: 10s }
+  trip = Trip { schedule, readings: with_temperatures([81, 80, 80, 83]) }
+  expect outline(trip.periods_outside(chilled, at(8, 0, 40), 19s))
+    == [(:too_warm, at(8, 0), at(8, 0, 10), 81), (:too_warm, at(8, 0, 30), at(8, 0, 40), 83)]
+
+  joined = trip.periods_outside(chilled, at(8, 0, 40), 20s)
+  expect outline(joined) == [(:too_warm, at(8, 0), at(8, 0, 40), 83)]
+  expect joined[0].count == 4 and joined[0].within_range == 2
 }
 
 test "a joined period takes in the missed readings between its parts, and no others" {
@@ -43,6 +54,12 @@ test "missed readings that last longer than the gap still split a warm period" {
 test "cold periods are joined to each other, but not to a warm one" {
   expect trip_of(with_temperatures([19, 20, 12, 45, 84])).periods_outside(chilled, at(8, 5), 1h)
     == [Period { ..period(:too_cold, 0, 3, 12), within_range: 1 }, period(:too_warm, 4, 1, 84)]
+}
+
+test "periods are found and joined in a range that's below zero" {
+  trip = trip_of(with_temperatures([-200, -149, -150, -251, -250, -260]))
+  expect trip.periods_outside(AllowedRange { low: -250, high: -150 }, at(8, 6), 1m)
+    == [period(:too_warm, 1, 1, -149), Period { ..period(:too_cold, 3, 3, -260), within_range: 1 }]
 }
 
 test "missed and unrecorded time aren't joined" {
