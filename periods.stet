@@ -1,4 +1,4 @@
-// Finds the periods in which a trip wasn't known to be within its allowed temperatures.
+// What a caller gives to list a trip's periods, and what comes back. listing.stet finds them.
 
 part of trip
 
@@ -42,415 +42,4 @@ PickedUpAfterDelivery is Shown {
   fn text(self) -> Text {
     "the pickup at {@picked_up} is after the delivery at {@delivered}"
   }
-}
-
-// Lists the periods that were too cold, too warm or not measured, in order. No reading is ever
-// guessed, so the list is empty only if the whole trip was measured and within the range. Give both
-// moments by the lab's clock. Without `picked_up`, nothing is known of the time before the start.
-//
-// Too-warm periods that are at most `gap` apart are listed as one, and so are too-cold ones.
-// They're never joined across a period of the opposite kind, since that would hide it.
-//
-// No period has readings on both sides of the pickup or of the delivery. A reading that's due just
-// then counts as after.
-pub fn Trip.periods_outside(
-  self,
-  allowed: AllowedRange,
-  delivered: Moment,
-  gap: JoiningGap = 0s,
-  picked_up: Moment? = none,
-) -> List<Period> fails DeliveredBeforeStart | PickedUpAfterDelivery {
-  spec in_gap = @intervals_in(gap)
-  spec since = picked_up else @schedule.start
-  spec on_the_road = @journey(since, delivered)
-
-  claim terminates
-  claim fails == (delivered < @schedule.start or delivered < since)
-  claim (fails DeliveredBeforeStart { .. }) == (delivered < @schedule.start)
-
-  // Every reading that's missed or out of range is in a period.
-  claim if succeeds {
-    every index, reading in @readings {
-      is_fine(reading, allowed) or any period in result { period.has(index) }
-    }
-  }
-
-  // A trip is called fine exactly when it had started by pickup, was measured up to delivery, and
-  // was always within the range.
-  claim (succeeds and result.is_empty())
-    == ((every reading in @readings { is_fine(reading, allowed) })
-      and @schedule.start <= since <= delivered <= @schedule.time_of(@readings.size))
-
-  // Each period tells the truth, and they're in order and don't overlap.
-  claim if succeeds {
-    every period in result {
-      @is_true_period(period, allowed, in_gap, on_the_road)
-        or @is_true_beginning(period, since)
-        or @is_true_ending(period, delivered)
-    }
-  }
-
-  claim if succeeds {
-    every at, period in result {
-      every earlier in 0..at {
-        result[earlier].first + result[earlier].count <= period.first
-          and result[earlier].end <= period.start
-      }
-    }
-  }
-
-  // A gap that's shorter than the interval joins nothing.
-  claim if succeeds and gap < @schedule.interval {
-    every period in result {
-      every index in period.first..period.first + period.count {
-        shows(@readings[index], period.concern, allowed)
-      }
-    }
-  }
-
-  // If the trip starts after pickup, the list says so once, at its beginning. If the readings end
-  // before delivery, it says so once, at its end.
-  claim if succeeds {
-    every at in Int(since < @schedule.start)..result.size - 1 { result[at].concern != :unrecorded }
-  }
-
-  claim if succeeds and since < @schedule.start {
-    result.first() is some(first) and @is_true_beginning(first, since)
-  }
-
-  claim if succeeds and @schedule.time_of(@readings.size) < delivered {
-    result.last() is some(last) and @is_true_ending(last, delivered)
-  }
-
-  if delivered < @schedule.start {
-    fail DeliveredBeforeStart { delivered, start: @schedule.start }
-  }
-
-  pickup = picked_up else @schedule.start
-  if pickup > delivered { fail PickedUpAfterDelivery { picked_up: pickup, delivered } }
-
-  // The gap is measured in readings, because their times stop at the end of the clock.
-  max_between = gap / @schedule.interval
-  journey = @journey(pickup, delivered)
-
-  var periods = List<Period>(), index = 0
-  while index < @readings.size {
-    invariant every period in periods {
-      @is_true_period(period, allowed, max_between, journey)
-        and period.first + period.count <= index
-    }
-
-    // Nothing so far has been left out.
-    invariant every earlier in 0..index {
-      is_fine(@readings[earlier], allowed) or any period in periods { period.has(earlier) }
-    }
-
-    // A period never starts in the middle of a stretch that has one concern, except at a handover.
-    invariant index == 0
-      or index == @readings.size
-      or journey.separates(index - 1, index)
-      or not same_concern(@readings[index - 1], @readings[index], allowed)
-    decreases @readings.size - index
-
-    if concern_of(@readings[index], allowed) is some(concern) {
-      period = @period_from(index, concern, allowed, max_between, journey)
-      index += period.count
-      periods.push(period)
-    } else {
-      index += 1
-    }
-  }
-
-  if pickup < @schedule.start { periods.insert(0, unrecorded(pickup, @schedule.start, 0)) }
-  ended = @schedule.time_of(index)
-  if ended < delivered { periods.push(unrecorded(ended, delivered, index)) }
-  periods
-}
-
-fn unrecorded(start: Moment, end: Moment, first: Size) -> Period {
-  Period {
-    concern: :unrecorded,
-    start,
-    end,
-    first,
-    count: 0,
-    worst: none,
-    within_range: 0,
-    missed: 0,
-  }
-}
-
-// The readings in `first..end` were due from pickup up to delivery. Those two are the handovers.
-data Journey { first: Size, end: Size }
-
-fn Trip.journey(self, picked_up: Moment, delivered: Moment) -> Journey {
-  Journey { first: @count_before(picked_up), end: @count_before(delivered) }
-}
-
-// How many of the readings were due before this moment.
-fn Trip.count_before(self, moment: Moment) -> Size {
-  claim result <= @readings.size
-  claim every index in 0..@readings.size { (index < result) == (@schedule.time_of(index) < moment) }
-
-  due = (moment - @schedule.start).micros().ceil_div(@schedule.interval.micros())
-  due.clamp(0, @readings.size)
-}
-
-// The first reading after this one that's beyond a handover, or else the end of the readings.
-fn Trip.next_handover(self, index: Size, journey: Journey) -> Size {
-  if index < journey.first {
-    journey.first
-  } else if index < journey.end {
-    journey.end
-  } else {
-    @readings.size
-  }
-}
-
-fn concern_of(reading: Reading, allowed: AllowedRange) -> Concern? {
-  match reading {
-    :missed => :missed
-    :measured(now) if now.temperature < allowed.low => :too_cold
-    :measured(now) if now.temperature > allowed.high => :too_warm
-    :measured(_) => none
-  }
-}
-
-// The period that begins at `first`, and lasts for as long as it has another reading to take in
-// before the next handover.
-fn Trip.period_from(
-  self,
-  first: Size,
-  concern: Concern,
-  allowed: AllowedRange,
-  max_between: Int,
-  journey: Journey,
-) -> Period {
-  require first < @readings.size, max_between >= 0
-  proved require journey.first <= journey.end <= @readings.size
-  proved require shows(@readings[first], concern, allowed)
-  proved require first == 0
-    or journey.separates(first - 1, first)
-    or not shows(@readings[first - 1], concern, allowed)
-
-  // This is why the caller's loop ends. `stet add` only uses claims that are quick to prove, so it
-  // stands apart from the one below, and `next` starts after `first`.
-  claim result.count > 0
-  claim result.first == first
-    and result.concern == concern
-    and @is_true_period(result, allowed, max_between, journey)
-
-  limit = @next_handover(first, journey)
-  var next = first + 1, within_range = 0, missed = Int(concern == :missed)
-  var worst: Temperature? = if @readings[first] is :measured(now) { now.temperature } else { none }
-  while @next_to_join(next, limit, concern, allowed, max_between) is some(last) {
-    // The readings so far make a true period, except that it may have to go on.
-    invariant next <= limit and @holds_together(first, next, concern, allowed, max_between)
-    invariant @is_worst(worst, concern, first, next)
-    invariant within_range == @readings[first..next].count(reading => is_fine(reading, allowed))
-    invariant missed == @readings[first..next].count(reading => reading is :missed)
-    decreases @readings.size - next
-
-    for index in next..last {
-      invariant within_range == @readings[first..index].count(reading => is_fine(reading, allowed))
-      invariant missed == @readings[first..index].count(reading => reading is :missed)
-
-      if @readings[index] is :missed { missed += 1 } else { within_range += 1 }
-    }
-
-    if @readings[last] is :measured(now) {
-      so_far = worst else now.temperature
-      worst = if concern == :too_cold {
-        min(so_far, now.temperature)
-      } else {
-        max(so_far, now.temperature)
-      }
-    } else {
-      missed += 1
-    }
-
-    next = last + 1
-  }
-
-  start = @schedule.time_of(first)
-  end = @schedule.time_of(next)
-  Period { concern, start, end, first, count: next - first, worst, within_range, missed }
-}
-
-// The first reading in `next..limit` that has this concern, if at most `max_between` come before
-// it, and each of those is missed or within the range. Missed readings only join their neighbors.
-fn Trip.next_to_join(
-  self,
-  next: Size,
-  limit: Size,
-  concern: Concern,
-  allowed: AllowedRange,
-  max_between: Int,
-) -> Size? {
-  require limit <= @readings.size, max_between >= 0
-
-  claim if result is some(found) { next <= found < limit }
-  claim every later in next..limit {
-    (result == later) == @joins(next, later, concern, allowed, max_between)
-  }
-
-  for index in next..limit {
-    found = concern_of(@readings[index], allowed)
-    if found == concern { return index }
-    if index - next >= max_between or concern == :missed or found is some(:too_cold | :too_warm) {
-      break
-    }
-  }
-
-  none
-}
-
-// The claims above are written in terms of these definitions, which are never compiled.
-
-spec fn is_fine(reading: Reading, allowed: AllowedRange) -> Bool {
-  reading is :measured(now) and allowed.low <= now.temperature <= allowed.high
-}
-
-spec fn shows(reading: Reading, concern: Concern, allowed: AllowedRange) -> Bool {
-  match concern {
-    :too_cold => reading is :measured(now) and now.temperature < allowed.low
-    :too_warm => reading is :measured(now) and now.temperature > allowed.high
-    :missed => reading is :missed
-    :unrecorded => false
-  }
-}
-
-spec fn same_concern(a: Reading, b: Reading, allowed: AllowedRange) -> Bool {
-  (shows(a, :too_cold, allowed) and shows(b, :too_cold, allowed))
-    or (shows(a, :too_warm, allowed) and shows(b, :too_warm, allowed))
-    or (a is :missed and b is :missed)
-}
-
-spec fn Period.has(self, index: Int) -> Bool { @first <= index < @first + @count }
-
-// Whether a handover comes between two readings.
-spec fn Journey.separates(self, earlier: Int, later: Int) -> Bool {
-  earlier < @first <= later or earlier < @end <= later
-}
-
-// The most readings that last no longer than the gap.
-spec fn Trip.intervals_in(self, gap: JoiningGap) -> Int {
-  spec interval = @schedule.interval.micros()
-  claim result * interval <= gap.micros() < (result + 1) * interval
-
-  gap.micros() / @schedule.interval.micros()
-}
-
-// Whether the reading can lie between two parts of a period that has this concern.
-spec fn can_lie_between(reading: Reading, concern: Concern, allowed: AllowedRange) -> Bool {
-  concern is :too_cold | :too_warm and (reading is :missed or is_fine(reading, allowed))
-}
-
-// Whether a period that has got as far as `next` has to take in the reading at `later`, unless a
-// handover separates them.
-spec fn Trip.joins(
-  self,
-  next: Int,
-  later: Int,
-  concern: Concern,
-  allowed: AllowedRange,
-  max_between: Int,
-) -> Bool {
-  0 <= next <= later < @readings.size
-    and shows(@readings[later], concern, allowed)
-    and later - next <= max_between
-    and every index in next..later { can_lie_between(@readings[index], concern, allowed) }
-}
-
-// The readings in `first..next` begin and end with the concern, and none is too far from the next
-// that shows it.
-spec fn Trip.holds_together(
-  self,
-  first: Int,
-  next: Int,
-  concern: Concern,
-  allowed: AllowedRange,
-  max_between: Int,
-) -> Bool {
-  0 <= first < next <= @readings.size
-    and shows(@readings[first], concern, allowed)
-    and shows(@readings[next - 1], concern, allowed)
-    and every index in first..next {
-      shows(@readings[index], concern, allowed)
-        or (can_lie_between(@readings[index], concern, allowed)
-          and any later in index..next { @joins(index, later, concern, allowed, max_between) })
-    }
-}
-
-// It holds together, spans no handover, leaves out nothing that it should take in, and has its
-// readings' times, worst temperature and counts.
-spec fn Trip.is_true_period(
-  self,
-  period: Period,
-  allowed: AllowedRange,
-  max_between: Int,
-  journey: Journey,
-) -> Bool {
-  first = period.first
-  next = first + period.count
-  @holds_together(first, next, period.concern, allowed, max_between)
-    and not journey.separates(first, next - 1)
-    and (first == 0
-      or journey.separates(first - 1, first)
-      or not shows(@readings[first - 1], period.concern, allowed))
-    and (next == @readings.size
-      or journey.separates(first, next)
-      or not shows(@readings[next], period.concern, allowed))
-    and (every later in next..@readings.size {
-      journey.separates(first, later)
-        or not @joins(next, later, period.concern, allowed, max_between)
-    })
-    and period.start == @schedule.time_of(first)
-    and period.end == @schedule.time_of(next)
-    and @is_worst(period.worst, period.concern, first, next)
-    and period.within_range == @readings[first..next].count(reading => is_fine(reading, allowed))
-    and period.missed == @readings[first..next].count(reading => reading is :missed)
-}
-
-// It's one of the temperatures in `first..next`, and none is further out. Only a missed period has
-// none.
-spec fn Trip.is_worst(self, worst: Temperature?, concern: Concern, first: Int, next: Int) -> Bool {
-  require 0 <= first <= next <= @readings.size
-
-  temperature = worst else return concern == :missed or first == next
-  (any index in first..next {
-    @readings[index] is :measured(now) and now.temperature == temperature
-  })
-    and every index in first..next {
-      if @readings[index] is :measured(now) {
-        if concern == :too_cold {
-          now.temperature >= temperature
-        } else {
-          now.temperature <= temperature
-        }
-      }
-    }
-}
-
-spec fn Trip.is_true_beginning(self, period: Period, picked_up: Moment) -> Bool {
-  period.is_unrecorded()
-    and period.start == picked_up
-    and period.end == @schedule.start
-    and period.first == 0
-}
-
-spec fn Trip.is_true_ending(self, period: Period, delivered: Moment) -> Bool {
-  period.is_unrecorded()
-    and period.start == @schedule.time_of(@readings.size)
-    and period.end == delivered
-    and period.first == @readings.size
-}
-
-spec fn Period.is_unrecorded(self) -> Bool {
-  @concern == :unrecorded
-    and @start < @end
-    and @count == 0
-    and @worst is none
-    and @within_range == 0
-    and @missed == 0
 }

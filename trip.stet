@@ -1,6 +1,6 @@
 // The receiver's side: unpacks what a recorder packed.
 
-part periods, periods_proofs
+part periods, listing, listing_specs, listing_proofs
 
 import system
 import ./codec/changes { Predictor }

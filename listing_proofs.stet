@@ -47,30 +47,6 @@ internal proof fn lists_begin_alike(
   }
 }
 
-// What listing claims of a trip whose readings last until delivery.
-spec fn Trip.is_listed_by(
-  self,
-  periods: [Period],
-  allowed: AllowedRange,
-  max_between: Int,
-  journey: Journey,
-  since: Moment,
-) -> Bool {
-  begins_late = since < @schedule.start
-  (not begins_late or (periods.size > 0 and @is_true_beginning(periods[0], since)))
-    and (every at in Int(begins_late)..periods.size {
-      @is_true_period(periods[at], allowed, max_between, journey)
-    })
-    and (every at, period in periods {
-      every earlier in 0..at {
-        periods[earlier].first + periods[earlier].count <= period.first
-      }
-    })
-    and every index, reading in @readings {
-      is_fine(reading, allowed) or any period in periods { period.has(index) }
-    }
-}
-
 proof fn list_is_true(
   trip: Trip,
   allowed: AllowedRange,
@@ -120,12 +96,6 @@ proof fn same_up_to(
   prove at < of_b.size and of_b[at].first <= of_a[at].first
   prove not is_fine(a.readings[of_b[at].first], allowed)
   same_from_same_reading(a, b, of_a[at], of_b[at], allowed, max_between, journey)
-}
-
-spec fn Trip.shares_journey(self, other: Trip, journey: Journey) -> Bool {
-  @schedule == other.schedule
-    and journey.end <= min(@readings.size, other.readings.size)
-    and every index in 0..journey.end { @readings[index] == other.readings[index] }
 }
 
 proof fn same_from_same_reading(
