@@ -21,12 +21,12 @@ pub fn Trip.periods_outside(
   gap: JoiningGap = 0s,
   picked_up: Moment? = none,
 ) -> List<Period> fails DeliveredBeforeStart | PickedUpAfterDelivery {
-  spec in_gap = @intervals_in(gap)
-  spec since = picked_up else @schedule.start
-  spec on_the_road = @journey(since, delivered)
+  // These are the claims' own versions of `pickup` and `criteria` in the code below.
+  spec claimed_pickup = picked_up else @schedule.start
+  spec claimed_criteria = @criteria_for(allowed, gap, claimed_pickup, delivered)
 
   claim terminates
-  claim fails == (delivered < @schedule.start or delivered < since)
+  claim fails == (delivered < @schedule.start or delivered < claimed_pickup)
   claim (fails DeliveredBeforeStart { .. }) == (delivered < @schedule.start)
 
   // Every reading that's missed or out of range is in a period.
@@ -40,13 +40,13 @@ pub fn Trip.periods_outside(
   // was always within the range.
   claim (succeeds and result.is_empty())
     == ((every reading in @readings { is_fine(reading, allowed) })
-      and @schedule.start <= since <= delivered <= @schedule.time_of(@readings.size))
+      and @schedule.start <= claimed_pickup <= delivered <= @schedule.time_of(@readings.size))
 
   // Each period tells the truth, and they're in order and don't overlap.
   claim if succeeds {
     every period in result {
-      @is_true_period(period, allowed, in_gap, on_the_road)
-        or @is_true_beginning(period, since)
+      @is_true_period(period, claimed_criteria)
+        or @is_true_beginning(period, claimed_pickup)
         or @is_true_ending(period, delivered)
     }
   }
@@ -72,11 +72,13 @@ pub fn Trip.periods_outside(
   // If the trip starts after pickup, the list says so once, at its beginning. If the readings end
   // before delivery, it says so once, at its end.
   claim if succeeds {
-    every at in Int(since < @schedule.start)..result.size - 1 { result[at].concern != :unrecorded }
+    every at in Int(claimed_pickup < @schedule.start)..result.size - 1 {
+      result[at].concern != :unrecorded
+    }
   }
 
-  claim if succeeds and since < @schedule.start {
-    result.first() is some(first) and @is_true_beginning(first, since)
+  claim if succeeds and claimed_pickup < @schedule.start {
+    result.first() is some(first) and @is_true_beginning(first, claimed_pickup)
   }
 
   claim if succeeds and @schedule.time_of(@readings.size) < delivered {
@@ -92,13 +94,12 @@ pub fn Trip.periods_outside(
 
   // The gap is measured in readings, because their times stop at the end of the clock.
   max_between = gap / @schedule.interval
-  journey = @journey(pickup, delivered)
+  criteria = Criteria { allowed, max_between, journey: @journey(pickup, delivered) }
 
   var periods = List<Period>(), index = 0
   while index < @readings.size {
     invariant every period in periods {
-      @is_true_period(period, allowed, max_between, journey)
-        and period.first + period.count <= index
+      @is_true_period(period, criteria) and period.first + period.count <= index
     }
 
     // Nothing so far has been left out.
@@ -109,12 +110,12 @@ pub fn Trip.periods_outside(
     // A period never starts in the middle of a stretch that has one concern, except at a handover.
     invariant index == 0
       or index == @readings.size
-      or journey.separates(index - 1, index)
+      or criteria.journey.separates(index - 1, index)
       or not same_concern(@readings[index - 1], @readings[index], allowed)
     decreases @readings.size - index
 
     if concern_of(@readings[index], allowed) is some(concern) {
-      period = @period_from(index, concern, allowed, max_between, journey)
+      period = @period_from(index, concern, criteria)
       index += period.count
       periods.push(period)
     } else {
@@ -140,6 +141,10 @@ fn unrecorded(start: Moment, end: Moment, first: Size) -> Period {
     missed: 0,
   }
 }
+
+// What decides where the periods of one list begin and end. At most `max_between` readings can lie
+// between two parts of a joined period.
+data Criteria { allowed: AllowedRange, max_between: Int, journey: Journey } where max_between >= 0
 
 // The readings in `first..end` were due from pickup up to delivery.
 data Journey { first: Size, end: Size }
@@ -179,34 +184,27 @@ fn concern_of(reading: Reading, allowed: AllowedRange) -> Concern? {
 
 // The period that begins at `first`, and lasts for as long as it has another reading to take in
 // before the next handover.
-fn Trip.period_from(
-  self,
-  first: Size,
-  concern: Concern,
-  allowed: AllowedRange,
-  max_between: Int,
-  journey: Journey,
-) -> Period {
-  require first < @readings.size, max_between >= 0
-  proved require journey.first <= journey.end <= @readings.size
+fn Trip.period_from(self, first: Size, concern: Concern, criteria: Criteria) -> Period {
+  spec allowed = criteria.allowed
+
+  require first < @readings.size
+  proved require criteria.journey.first <= criteria.journey.end <= @readings.size
   proved require shows(@readings[first], concern, allowed)
   proved require first == 0
-    or journey.separates(first - 1, first)
+    or criteria.journey.separates(first - 1, first)
     or not shows(@readings[first - 1], concern, allowed)
 
   // This is why the caller's loop ends. `stet add` only uses claims that are quick to prove, so it
   // stands apart from the one below, and `next` starts after `first`.
   claim result.count > 0
-  claim result.first == first
-    and result.concern == concern
-    and @is_true_period(result, allowed, max_between, journey)
+  claim result.first == first and result.concern == concern and @is_true_period(result, criteria)
 
-  limit = @next_handover(first, journey)
+  limit = @next_handover(first, criteria.journey)
   var next = first + 1, within_range = 0, missed = Int(concern == :missed)
   var worst: Temperature? = if @readings[first] is :measured(now) { now.temperature } else { none }
-  while @next_to_join(next, limit, concern, allowed, max_between) is some(last) {
+  while @next_to_join(next, limit, concern, criteria) is some(last) {
     // The readings so far make a true period, except that it may have to go on.
-    invariant next <= limit and @holds_together(first, next, concern, allowed, max_between)
+    invariant next <= limit and @holds_together(first, next, concern, criteria)
     invariant @is_worst(worst, concern, first, next)
     invariant within_range == @readings[first..next].count(reading => is_fine(reading, allowed))
     invariant missed == @readings[first..next].count(reading => reading is :missed)
@@ -240,25 +238,18 @@ fn Trip.period_from(
 
 // The first reading in `next..limit` that has this concern, if at most `max_between` come before
 // it, and each of those is missed or within the range. Missed readings only join their neighbors.
-fn Trip.next_to_join(
-  self,
-  next: Size,
-  limit: Size,
-  concern: Concern,
-  allowed: AllowedRange,
-  max_between: Int,
-) -> Size? {
-  require limit <= @readings.size, max_between >= 0
+fn Trip.next_to_join(self, next: Size, limit: Size, concern: Concern, criteria: Criteria) -> Size? {
+  require limit <= @readings.size
 
   claim if result is some(found) { next <= found < limit }
-  claim every later in next..limit {
-    (result == later) == @joins(next, later, concern, allowed, max_between)
-  }
+  claim every later in next..limit { (result == later) == @joins(next, later, concern, criteria) }
 
   for index in next..limit {
-    found = concern_of(@readings[index], allowed)
+    found = concern_of(@readings[index], criteria.allowed)
     if found == concern { return index }
-    if index - next >= max_between or concern == :missed or found is some(:too_cold | :too_warm) {
+    if index - next >= criteria.max_between
+        or concern == :missed
+        or found is some(:too_cold | :too_warm) {
       break
     }
   }

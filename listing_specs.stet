@@ -30,6 +30,17 @@ spec fn Journey.separates(self, earlier: Int, later: Int) -> Bool {
   earlier < @first <= later or earlier < @end <= later
 }
 
+// The criteria that a caller's arguments stand for.
+spec fn Trip.criteria_for(
+  self,
+  allowed: AllowedRange,
+  gap: JoiningGap,
+  pickup: Moment,
+  delivered: Moment,
+) -> Criteria {
+  Criteria { allowed, max_between: @intervals_in(gap), journey: @journey(pickup, delivered) }
+}
+
 // The most readings that last no longer than the gap.
 spec fn Trip.intervals_in(self, gap: JoiningGap) -> Int {
   spec interval = @schedule.interval.micros()
@@ -45,18 +56,11 @@ spec fn can_lie_between(reading: Reading, concern: Concern, allowed: AllowedRang
 
 // Whether a period that has got as far as `next` has to take in the reading at `later`, unless a
 // handover separates them.
-spec fn Trip.joins(
-  self,
-  next: Int,
-  later: Int,
-  concern: Concern,
-  allowed: AllowedRange,
-  max_between: Int,
-) -> Bool {
+spec fn Trip.joins(self, next: Int, later: Int, concern: Concern, criteria: Criteria) -> Bool {
   0 <= next <= later < @readings.size
-    and shows(@readings[later], concern, allowed)
-    and later - next <= max_between
-    and every index in next..later { can_lie_between(@readings[index], concern, allowed) }
+    and shows(@readings[later], concern, criteria.allowed)
+    and later - next <= criteria.max_between
+    and every index in next..later { can_lie_between(@readings[index], concern, criteria.allowed) }
 }
 
 // The readings in `first..next` begin and end with the concern, and none is too far from the next
@@ -66,31 +70,25 @@ spec fn Trip.holds_together(
   first: Int,
   next: Int,
   concern: Concern,
-  allowed: AllowedRange,
-  max_between: Int,
+  criteria: Criteria,
 ) -> Bool {
   0 <= first < next <= @readings.size
-    and shows(@readings[first], concern, allowed)
-    and shows(@readings[next - 1], concern, allowed)
+    and shows(@readings[first], concern, criteria.allowed)
+    and shows(@readings[next - 1], concern, criteria.allowed)
     and every index in first..next {
-      shows(@readings[index], concern, allowed)
-        or (can_lie_between(@readings[index], concern, allowed)
-          and any later in index..next { @joins(index, later, concern, allowed, max_between) })
+      shows(@readings[index], concern, criteria.allowed)
+        or (can_lie_between(@readings[index], concern, criteria.allowed)
+          and any later in index..next { @joins(index, later, concern, criteria) })
     }
 }
 
 // It holds together, spans no handover, leaves out nothing that it should take in, and has its
 // readings' times, worst temperature and counts.
-spec fn Trip.is_true_period(
-  self,
-  period: Period,
-  allowed: AllowedRange,
-  max_between: Int,
-  journey: Journey,
-) -> Bool {
+spec fn Trip.is_true_period(self, period: Period, criteria: Criteria) -> Bool {
+  (allowed, journey) = (criteria.allowed, criteria.journey)
   first = period.first
   next = first + period.count
-  @holds_together(first, next, period.concern, allowed, max_between)
+  @holds_together(first, next, period.concern, criteria)
     and not journey.separates(first, next - 1)
     and (first == 0
       or journey.separates(first - 1, first)
@@ -99,8 +97,7 @@ spec fn Trip.is_true_period(
       or journey.separates(first, next)
       or not shows(@readings[next], period.concern, allowed))
     and (every later in next..@readings.size {
-      journey.separates(first, later)
-        or not @joins(next, later, period.concern, allowed, max_between)
+      journey.separates(first, later) or not @joins(next, later, period.concern, criteria)
     })
     and period.start == @schedule.time_of(first)
     and period.end == @schedule.time_of(next)
@@ -153,26 +150,17 @@ spec fn Period.is_unrecorded(self) -> Bool {
 }
 
 // What listing claims of a trip whose readings last until delivery.
-spec fn Trip.is_listed_by(
-  self,
-  periods: [Period],
-  allowed: AllowedRange,
-  max_between: Int,
-  journey: Journey,
-  since: Moment,
-) -> Bool {
-  begins_late = since < @schedule.start
-  (not begins_late or (periods.size > 0 and @is_true_beginning(periods[0], since)))
-    and (every at in Int(begins_late)..periods.size {
-      @is_true_period(periods[at], allowed, max_between, journey)
-    })
+spec fn Trip.is_listed_by(self, periods: [Period], criteria: Criteria, pickup: Moment) -> Bool {
+  begins_late = pickup < @schedule.start
+  (not begins_late or (periods.size > 0 and @is_true_beginning(periods[0], pickup)))
+    and (every at in Int(begins_late)..periods.size { @is_true_period(periods[at], criteria) })
     and (every at, period in periods {
       every earlier in 0..at {
         periods[earlier].first + periods[earlier].count <= period.first
       }
     })
     and every index, reading in @readings {
-      is_fine(reading, allowed) or any period in periods { period.has(index) }
+      is_fine(reading, criteria.allowed) or any period in periods { period.has(index) }
     }
 }
 
