@@ -116,7 +116,10 @@ const memory_size = 4096
 data Eeprom { bytes: List<u8> }
 data WriteFailed {}
 
-fn Eeprom.write(edit self, at: Size, byte: u8) fails WriteFailed { @bytes[at] = byte }
+fn Eeprom.write(edit self, at: Size, byte: u8) fails WriteFailed {
+  if at >= @bytes.size { fail WriteFailed {} }
+  @bytes[at] = byte
+}
 
 fn power_up(eeprom: Eeprom, now: Moment) -> Recorder {
   // The store is only the first part of the EEPROM, and any more bytes would be refused as damage.
