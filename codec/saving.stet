@@ -119,9 +119,9 @@ pub fn Plan.write(self, step: Int) -> (Size, u8) {
     if not @is_first() {
       (store_layout.selector_at, u8(@before.slot))
     } else if step == 0 {
-      (store_layout.version_at, store_layout.unfinished)
+      (store_layout.version_at, store_layout.version_lock)
     } else {
-      (store_layout.sign_at, store_layout.negative)
+      (store_layout.interval_lock_at, store_layout.interval_lock)
     }
   } else if step < @mark_step() {
     index = @before.codes_size + step - @codes_step()

@@ -22,7 +22,7 @@ pub spec fn Saver.describes(self, store: [u8], older: Snapshot, newer: Snapshot)
 pub spec fn Plan.written_at(self, at: Int, steps: Int) -> u8? {
   if at == store_layout.version_at {
     if not @is_first() or steps == 0 { return none }
-    return if steps > @version_step() { layout.version } else { store_layout.unfinished }
+    return if steps > @version_step() { layout.version } else { store_layout.version_lock }
   }
 
   if at == store_layout.selector_at {
@@ -43,7 +43,9 @@ pub spec fn Plan.written_at(self, at: Int, steps: Int) -> u8? {
     return @header[in_header]
   }
 
-  if at == store_layout.sign_at and @is_first() and steps > 1 { return store_layout.negative }
+  if at == store_layout.interval_lock_at and @is_first() and steps > 1 {
+    return store_layout.interval_lock
+  }
 
   in_codes = at - store_layout.codes_at
   is_new = @before.codes_size <= in_codes < @codes.size
@@ -169,7 +171,7 @@ pub proof fn second_lock_holds(
     or store_layout.holds(store, snapshot)
 
   // A cut as the lock is set or undone leaves a whole trip, with at most that byte changed.
-  at = store_layout.sign_at
+  at = store_layout.interval_lock_at
   if step <= 1 {
     // That's the earlier trip here, and the new one below.
     prove store == before.with_item_at(at, store[at])

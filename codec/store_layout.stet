@@ -32,13 +32,11 @@ pub const selector_at = 1
 pub const header_at = 2 + 2 * mark_size
 pub const codes_at = header_at + header_size
 
-// Stands in for the version during a trip's first save.
-pub const unfinished = 0
-
-// The header's last byte is the top one of the interval, which this makes negative during a trip's
-// first save.
-pub const sign_at = codes_at - 1
-pub const negative = 255
+// A trip's first save keeps readers out with two locks. The first stands in for the version. The
+// second is in the header's last byte, which is the top one of the interval, and makes it negative.
+pub const version_lock = 0
+pub const interval_lock = 255
+pub const interval_lock_at = codes_at - 1
 
 // A memory always keeps this many bytes from its whole bytes of codes, as it has to end the trip.
 const kept_free = layout.header_size + 1 + layout.trailer_size
@@ -115,7 +113,7 @@ pub fn open(store: [u8]) -> Snapshot fails NoTrip | Damaged {
 
   if is_blank(store) { fail NoTrip {} }
   if store.size < codes_at { fail Damaged.too_short }
-  if store[version_at] == unfinished { fail Damaged.wrong_checksum }
+  if store[version_at] == version_lock { fail Damaged.wrong_checksum }
   if store[version_at] != layout.version { fail Damaged.unknown_version(store[version_at]) }
 
   memory_size = store.size - codes_at + kept_free

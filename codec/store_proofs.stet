@@ -63,7 +63,7 @@ pub proof fn change_is_seen(store: [u8], snapshot: Snapshot, at: Int, byte: u8) 
 
 pub proof fn negative_interval_is_seen(store: [u8]) {
   require codes_at <= store.size <= 1 << 48
-  require store[version_at] == layout.version, store[sign_at] == negative
+  require store[version_at] == layout.version, store[interval_lock_at] == interval_lock
 
   claim open(store) fails Damaged(_)
 }
