@@ -11,8 +11,8 @@ pub type Logger {
   recorder: Recorder,
   store: List<u8>,
   saves: List<Recorder>,
-  older: Recorder,  // The store holds one of these two.
-  newer: Recorder,
+  older: ProofOnly<Recorder>,  // The store holds one of these two.
+  newer: ProofOnly<Recorder>,
 }
   claim @store.size == Recorder.store_size(@recorder.memory_size())
   claim if @saves.is_empty() {
@@ -30,7 +30,7 @@ pub fn Logger.new(memory_size: MemorySize, schedule: Schedule, take store: List<
   require store.size == Recorder.store_size(memory_size)
 
   recorder = Recorder(memory_size, schedule)
-  Logger { older: copy recorder, newer: copy recorder, recorder, store, saves: [] }
+  Logger { older: proof_only(recorder), newer: proof_only(recorder), recorder, store, saves: [] }
 }
 
 pub fn Logger.offer(edit self, reading: Reading, taken: Moment?) {
@@ -75,8 +75,8 @@ pub fn Logger.save(edit self, cut: Size, left: u8) -> Bool {
       @newer.snapshot(),
       before.snapshot(),
     )
-    @older = copy before
-    @newer = copy before
+    @older = proof_only(before)
+    @newer = proof_only(before)
     @saves = [before]
   } else if not @saves.is_empty() {
     proof saving.cut_is_safe(
@@ -88,11 +88,9 @@ pub fn Logger.save(edit self, cut: Size, left: u8) -> Bool {
       @newer.snapshot(),
       before.snapshot(),
     )
-    if cut >= before.plan().selector_step() {
-      @older = @newer
-      @newer = copy before
-    }
-
+    spec reached_selector = cut >= before.plan().steps().selector
+    @older = proof_only(if reached_selector { @newer } else { @older })
+    @newer = proof_only(if reached_selector { before } else { @newer })
     @saves.push(copy before)
   }
 
@@ -119,8 +117,8 @@ pub fn Logger.resume(edit self) fails NoTrip | Damaged {
 
   prove @saves.is_empty() or @older.is_held_by(@store) or @newer.is_held_by(@store)
   @recorder = Recorder.resume(@store)
-  @older = copy @recorder
-  @newer = copy @recorder
+  @older = proof_only(@recorder)
+  @newer = proof_only(@recorder)
   @saves = [copy @recorder]
 }
 
@@ -234,9 +232,9 @@ fn save_until(edit recorder: Recorder, edit store: List<u8>, cut: Size, left: u8
 
   spec plan = (old recorder).plan()
 
-  claim result == (cut >= plan.steps())
+  claim result == (cut >= plan.steps().count)
   claim if result {
-    plan.has_written(old store, store, plan.steps()) and recorder.saver == plan.after
+    plan.has_written(old store, store, plan.steps().count) and recorder.saver == plan.after
   } else {
     plan.is_cut_at(old store, store, cut) and recorder.saver == plan.saver_during(cut)
   }
@@ -249,8 +247,6 @@ fn save_until(edit recorder: Recorder, edit store: List<u8>, cut: Size, left: u8
   var written = 0
   recorder.save((at, byte) => {
     invariant 0 <= written <= cut and plan.has_written(old store, store, written)
-
-    proof saving.step_is_written(plan, old store, store, written)
 
     // The claim about the result shows that this never happens.
     if at >= store.size { fail Cut {} }

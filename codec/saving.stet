@@ -1,18 +1,5 @@
-// The order in which a save writes a store, so that the power can go at any byte:
-//
-//   1. the new bytes of the body, which no mark covers yet
-//   2. the mark that isn't selected
-//   3. the selector, when both marks are whole, so that any value picks the old save or the new
-//   4. the other mark, so that a changed selector can't bring the old save back
-//
-// A trip's first save can't know what the store holds, so it keeps readers out until it's done:
-//
-//   1. two locks, which are a cleared version and then a negative interval
-//   2. the codes
-//   3. both marks, and only then the selector, which could pick a stale mark of the earlier trip
-//   4. the header, whose last byte undoes the second lock, and then the version
-//
-// One lock wouldn't do, since a cut in the next first save can undo it while writing it again.
+// The order in which a save writes a store, so that the power can go at any byte. `run_first` has
+// the order for a trip's first save, and `run_later` has it for the others.
 
 part saving_proofs
 
@@ -46,7 +33,7 @@ pub fn Saver.resume(store: [u8], snapshot: Snapshot) -> Saver {
   }
 }
 
-// The writes of one save, each of which is a step.
+// What one save has to write.
 pub type Plan {
   before: Saver,
   pub readonly after: Saver,
@@ -55,6 +42,9 @@ pub type Plan {
   mark: [u8; mark_size],
 } where before.codes_size <= codes.size
   claim @after.codes_size == @codes.size and @after.slot == 1 - @before.slot
+
+  // So writing the header always undoes that lock.
+  claim @header[store_layout.header_size - 1] != store_layout.interval_lock
 
 // The snapshot's codes have to begin with those that were saved before.
 pub fn Plan.new(before: Saver, snapshot: Snapshot) -> Plan {
@@ -74,83 +64,58 @@ pub fn Plan.new(before: Saver, snapshot: Snapshot) -> Plan {
 
 // Makes the writes in order, and leaves in `saver` what's then known of the store, even if one
 // fails.
-pub fn Plan.run<E>(self, edit saver: Saver, write: fn(Size, u8) fails E) {
+pub fn Plan.run<E>(self, edit saver: Saver, write: fn(Size, u8) fails E) fails E {
   claim @before.codes_size <= saver.codes_size <= @codes.size
 
-  for step in 0..@steps() {
-    saver = @saver_during(step)
-    (at, byte) = @write(step)
-    write(at, byte)
+  saver = @before
+  if @before.stage == :unsaved {
+    @run_first(edit saver, write)
+  } else {
+    @run_later(edit saver, write)
   }
+}
 
+// The functions below are inline, so that the guards in a caller's `write` can be proved.
+
+// A trip's first save can't know what the store holds, so it keeps readers out until it's done.
+inline fn Plan.run_first<E>(self, edit saver: Saver, write: fn(Size, u8) fails E) fails E {
+  // One lock wouldn't do, since a cut in the next first save can undo it while writing it again.
+  write(store_layout.version_at, store_layout.version_lock)
+  write(store_layout.interval_lock_at, store_layout.interval_lock)
+  write_all(store_layout.codes_at, @codes, write)
+
+  // Both marks come before the selector, which could pick a stale mark of the earlier trip.
+  write_all(store_layout.mark_at(@after.slot), @mark, write)
+  write_all(store_layout.mark_at(@before.slot), @mark, write)
+  write(store_layout.selector_at, u8(@after.slot))
+
+  // The header's last byte undoes the interval's lock, and the version undoes the other.
+  write_all(store_layout.header_at, @header, write)
+  write(store_layout.version_at, layout.version)
   saver = @after
 }
 
-fn Plan.is_first(self) -> Bool { @before.stage == :unsaved }
-
-// The step at which each part begins. Before the codes come the locks, or a selector that was
-// left unsure.
-fn Plan.codes_step(self) -> Int {
-  if @is_first() { 2 } else { Int(@before.stage == :unsure) }
-}
-
-fn Plan.mark_step(self) -> Int { @codes_step() + @codes.size - @before.codes_size }
-
-fn Plan.other_mark_step(self) -> Int { @mark_step() + mark_size + Int(not @is_first()) }
-
-pub fn Plan.selector_step(self) -> Int {
-  @mark_step() + if @is_first() { 2 * mark_size } else { mark_size }
-}
-
-fn Plan.header_step(self) -> Int { @mark_step() + 2 * mark_size + 1 }
-
-fn Plan.version_step(self) -> Int { @header_step() + store_layout.header_size }
-
-pub fn Plan.steps(self) -> Int {
-  if @is_first() { @version_step() + 1 } else { @header_step() }
-}
-
-// Where this step writes, and what.
-pub fn Plan.write(self, step: Int) -> (Size, u8) {
-  require 0 <= step < @steps()
-
-  if step < @codes_step() {
-    // Neither mark can be overwritten while it may be the selected one.
-    if not @is_first() {
-      (store_layout.selector_at, u8(@before.slot))
-    } else if step == 0 {
-      (store_layout.version_at, store_layout.version_lock)
-    } else {
-      (store_layout.interval_lock_at, store_layout.interval_lock)
-    }
-  } else if step < @mark_step() {
-    index = @before.codes_size + step - @codes_step()
-    (store_layout.codes_at + index, @codes[index])
-  } else if step < @mark_step() + mark_size {
-    index = step - @mark_step()
-    (store_layout.mark_at(@after.slot) + index, @mark[index])
-  } else if step == @selector_step() {
-    (store_layout.selector_at, u8(@after.slot))
-  } else if step < @header_step() {
-    index = step - @other_mark_step()
-    (store_layout.mark_at(@before.slot) + index, @mark[index])
-  } else if step < @version_step() {
-    index = step - @header_step()
-    (store_layout.header_at + index, @header[index])
-  } else {
-    (store_layout.version_at, layout.version)
+// A later save leaves the store readable after every write.
+inline fn Plan.run_later<E>(self, edit saver: Saver, write: fn(Size, u8) fails E) fails E {
+  // Neither mark can be overwritten while it may be the selected one.
+  if @before.stage == :unsure {
+    write(store_layout.selector_at, u8(@before.slot))
+    saver = Saver { ..@before, stage: :sure }
   }
+
+  // No reader looks at the new codes yet, or at the mark that isn't selected.
+  write_all(store_layout.codes_at + @before.codes_size, @codes[@before.codes_size..], write)
+  write_all(store_layout.mark_at(@after.slot), @mark, write)
+
+  // Both marks are whole, so any value of the selector picks the old save or the new.
+  saver = Saver { ..@after, stage: :unsure }
+  write(store_layout.selector_at, u8(@after.slot))
+  saver = @after
+
+  // With the other mark the same, a changed selector can't bring the old save back.
+  write_all(store_layout.mark_at(@before.slot), @mark, write)
 }
 
-// What's known of the store if the save stops at this step, whatever that leaves in its byte.
-pub fn Plan.saver_during(self, step: Int) -> Saver {
-  if @is_first() or step < @codes_step() {
-    @before
-  } else if step < @selector_step() {
-    Saver { ..@before, stage: :sure }
-  } else if step == @selector_step() {
-    Saver { ..@after, stage: :unsure }
-  } else {
-    @after
-  }
+inline fn write_all<E>(at: Size, bytes: [u8], write: fn(Size, u8) fails E) fails E {
+  for index, byte in bytes { write(at + index, byte) }
 }

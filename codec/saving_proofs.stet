@@ -18,64 +18,94 @@ pub spec fn Saver.describes(self, store: [u8], older: Snapshot, newer: Snapshot)
     }
 }
 
-// What this many steps put at a place, or none if they leave it alone.
-pub spec fn Plan.written_at(self, at: Int, steps: Int) -> u8? {
-  if at == store_layout.version_at {
-    if not @is_first() or steps == 0 { return none }
-    return if steps > @version_step() { layout.version } else { store_layout.version_lock }
-  }
+// A save's writes are its steps, which count from 0. These are the steps at which the parts that
+// every save has begin, and `count` is how many there are in all.
+pub spec data Steps { codes: Int, mark: Int, other_mark: Int, selector: Int, count: Int }
 
+pub spec fn Plan.steps(self) -> Steps {
+  if @before.is_unsaved() { @first_steps() } else { @later_steps() }
+}
+
+spec fn Plan.first_steps(self) -> Steps {
+  codes = 2  // After the locks.
+  mark = codes + @codes.size
+  other_mark = mark + mark_size
+  selector = other_mark + mark_size
+  header = selector + 1
+  version = header + store_layout.header_size
+  Steps { codes, mark, other_mark, selector, count: version + 1 }
+}
+
+spec fn Plan.later_steps(self) -> Steps {
+  codes = Int(@before.stage == :unsure)  // After the selector, if that has to be made sure.
+  mark = codes + @codes.size - @before.codes_size
+  selector = mark + mark_size
+  other_mark = selector + 1
+  Steps { codes, mark, selector, other_mark, count: other_mark + mark_size }
+}
+
+// What the first `done` steps leave at a place, or none if they leave it alone.
+pub spec fn Plan.written_at(self, at: Int, done: Int) -> u8? {
+  steps = @steps()
   if at == store_layout.selector_at {
-    if steps > @selector_step() { return u8(@after.slot) }
-    return if @before.stage == :unsure and steps > 0 { u8(@before.slot) } else { none }
+    if done > steps.selector { return u8(@after.slot) }
+    return if @before.stage == :unsure and done > 0 { u8(@before.slot) } else { none }
   }
 
-  in_first = at - store_layout.mark_at(@after.slot)
-  if 0 <= in_first < mark_size and @mark_step() + in_first < steps { return @mark[in_first] }
+  in_mark = at - store_layout.mark_at(@after.slot)
+  if 0 <= in_mark < mark_size and steps.mark + in_mark < done { return @mark[in_mark] }
 
-  in_second = at - store_layout.mark_at(@before.slot)
-  if 0 <= in_second < mark_size and @other_mark_step() + in_second < steps {
-    return @mark[in_second]
-  }
-
-  in_header = at - store_layout.header_at
-  if @is_first() and 0 <= in_header < @header.size and @header_step() + in_header < steps {
-    return @header[in_header]
-  }
-
-  if at == store_layout.interval_lock_at and @is_first() and steps > 1 {
-    return store_layout.interval_lock
-  }
+  in_other = at - store_layout.mark_at(@before.slot)
+  if 0 <= in_other < mark_size and steps.other_mark + in_other < done { return @mark[in_other] }
 
   in_codes = at - store_layout.codes_at
   is_new = @before.codes_size <= in_codes < @codes.size
-  if is_new and @codes_step() + in_codes - @before.codes_size < steps {
-    @codes[in_codes]
-  } else {
-    none
-  }
+  if is_new and steps.codes + in_codes - @before.codes_size < done { return @codes[in_codes] }
+
+  if @before.is_unsaved() { @written_by_first_at(at, done) } else { none }
 }
 
-pub spec fn Plan.has_written(self, before: [u8], after: [u8], steps: Int) -> Bool {
+// The version and the header, which only a first save writes, and the lock in each.
+spec fn Plan.written_by_first_at(self, at: Int, done: Int) -> u8? {
+  steps = @first_steps()
+  if at == store_layout.version_at and done > 0 {
+    return if done < steps.count { store_layout.version_lock } else { layout.version }
+  }
+
+  in_header = at - store_layout.header_at
+  if 0 <= in_header < @header.size and steps.selector + 1 + in_header < done {
+    return @header[in_header]
+  }
+
+  if at == store_layout.interval_lock_at and done > 1 { store_layout.interval_lock } else { none }
+}
+
+pub spec fn Plan.has_written(self, before: [u8], after: [u8], done: Int) -> Bool {
   after.size == before.size
-    and every at in 0..after.size { after[at] == (@written_at(at, steps) else before[at]) }
+    and every at in 0..after.size { after[at] == (@written_at(at, done) else before[at]) }
 }
 
-// The earlier steps are written, the later ones aren't, and this one's byte may hold any value.
+// The earlier steps are written, the later ones aren't, and the byte that this one changes may hold
+// any value.
 pub spec fn Plan.is_cut_at(self, before: [u8], after: [u8], step: Int) -> Bool {
-  0 <= step < @steps() and after.size == before.size and every at in 0..after.size {
-    at == @write(step).0 or after[at] == (@written_at(at, step) else before[at])
+  0 <= step < @steps().count and after.size == before.size and every at in 0..after.size {
+    @written_at(at, step + 1) != @written_at(at, step)
+      or after[at] == (@written_at(at, step) else before[at])
   }
 }
 
-pub proof fn step_is_written(plan: Plan, before: [u8], store: [u8], step: Int) {
-  require 0 <= step < plan.steps(), plan.has_written(before, store, step)
-  require store.size >= store_layout.codes_at + plan.after.codes_size
-
-  spec write = plan.write(step)
-
-  claim write.0 < store.size
-  claim plan.has_written(before, store.with_item_at(write.0, write.1), step + 1)
+// What's known of the store if the save stops at this step, whatever that leaves in its byte.
+pub spec fn Plan.saver_during(self, step: Int) -> Saver {
+  steps = @steps()
+  if @before.is_unsaved() or step < steps.codes {
+    @before
+  } else if step < steps.selector {
+    Saver { ..@before, stage: :sure }
+  } else if step == steps.selector {
+    Saver { ..@after, stage: :unsure }
+  } else {
+    @after
+  }
 }
 
 // A cut leaves the store as it was for a reader, or else with the new save whole.
@@ -94,13 +124,24 @@ pub proof fn cut_is_safe(
 
   require plan.is_cut_at(before, after, step)
 
-  claim if step < plan.selector_step() {
+  claim if step < plan.steps().selector {
     plan.saver_during(step).describes(after, older, newer)
   } else {
     plan.saver_during(step).describes(after, newer, snapshot)
   }
 
   checksum_runs_on(saver, newer, snapshot)
+
+  // The saved body isn't touched, the old mark lasts until the other mark is begun, and the new one
+  // is whole from the selector on. Without these steps, the proof takes a long search.
+  prove every at in store_layout.header_at..store_layout.codes_at + newer.codes.size {
+    after[at] == before[at]
+  }
+
+  prove if step < plan.steps().other_mark { store_layout.has_in_slot(after, saver.slot, newer) }
+  prove if step >= plan.steps().selector {
+    store_layout.has_in_slot(after, 1 - saver.slot, snapshot)
+  }
 }
 
 pub proof fn finished_save_is_held(
@@ -116,7 +157,7 @@ pub proof fn finished_save_is_held(
 
   spec plan = Plan(saver, snapshot)
 
-  require plan.has_written(before, after, plan.steps())
+  require plan.has_written(before, after, plan.steps().count)
 
   claim store_layout.holds_twice(after, snapshot)
     and plan.after.describes(after, snapshot, snapshot)
@@ -176,7 +217,7 @@ pub proof fn second_lock_holds(
     // That's the earlier trip here, and the new one below.
     prove store == before.with_item_at(at, store[at])
     store_layout.change_is_seen(before, earlier, at, store[at])
-  } else if step >= Plan(saver, snapshot).version_step() - 1 {
+  } else if step >= Plan(saver, snapshot).steps().count - 2 {
     whole = store.with_item_at(at, snapshot.header()[store_layout.header_size - 1])
     prove store_layout.holds(whole, snapshot)
     store_layout.change_is_seen(whole, snapshot, at, store[at])
