@@ -185,6 +185,9 @@ pub fn two_first_cuts_give_no_mixture(
   )
 }
 
+// The largest Size. No save has that many bytes, so one that's to be cut there always finishes.
+const no_cut = 1 << 56
+
 // After a finished save, one changed byte gives exactly that save's trip, or is refused as damage.
 pub fn changed_store_gives_no_other_trip(
   take logger: Logger,
@@ -195,7 +198,7 @@ pub fn changed_store_gives_no_other_trip(
 
   claim succeeds and result
 
-  if not logger.save(1 << 56, 0) { return proof_only(false) }
+  if not logger.save(no_cut, 0) { return proof_only(false) }
   var store = copy logger.store
   proof store_layout.change_is_seen(store, logger.recorder.snapshot(), at, byte)
   store[at] = byte

@@ -21,6 +21,9 @@ pub const header_size = 1
 // trailer comes after them.
 pub const trailer_size = 20
 
+// The most bytes that a list can have, which a proof has to show before it loads from them.
+pub const max_list_size = 1 << 48
+
 // Why a trip was refused. One with `too_many_readings` may be sound, but is over the caller's
 // limit.
 pub type Damaged =

@@ -2,9 +2,6 @@
 
 part of trace
 
-// The most bytes that a list can have, which a proof has to show before it loads from them.
-const max_size = 1 << 48
-
 // What one pass of the unpacker's loop finds, if it has read `done` of the trip's readings. That's
 // some repeats, and unless they fill a block, then the next change or the end of the trip.
 pub spec fn reads_on(word: u64, trip: [Reading], done: Int, packed_size: Int) -> Bool {
@@ -34,7 +31,9 @@ pub spec fn reads_on(word: u64, trip: [Reading], done: Int, packed_size: Int) ->
 
 // Each pass finds what `reads_on` says, even in a trip that's cut short or has more after it.
 pub proof fn reader_keeps_up(image: [u8], packed: [u8], trip: [Reading], done: Int) {
-  require comes_from(image, packed, trip), 0 <= done <= trip.size, packed.size <= max_size
+  require comes_from(image, packed, trip),
+    0 <= done <= trip.size,
+    packed.size <= layout.max_list_size
 
   spec reader = state_after(trip[..done])
 
@@ -49,7 +48,7 @@ pub proof fn reader_keeps_up(image: [u8], packed: [u8], trip: [Reading], done: I
 // The reader learns of repeats only when a block or the run ends. So this follows the writer
 // through them, from `done` to `at`, until it writes something.
 proof fn follow_repeats(image: [u8], trip: [Reading], done: Int, at: Int) {
-  require has_trip(image, trip), 0 <= done <= at <= trip.size, image.size <= max_size
+  require has_trip(image, trip), 0 <= done <= at <= trip.size, image.size <= layout.max_list_size
 
   spec reader = state_after(trip[..done])
   spec writer = state_after(trip[..at])

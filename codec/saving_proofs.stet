@@ -201,7 +201,9 @@ pub proof fn second_lock_holds(
   earlier: Snapshot,
   snapshot: Snapshot,
 ) {
-  require saver.is_unsaved(), store_layout.holds(before, earlier), before.size <= 1 << 48
+  require saver.is_unsaved(),
+    store_layout.holds(before, earlier),
+    before.size <= layout.max_list_size
   require before.size == store_layout.size_for(snapshot.memory_size)
   require Plan(saver, snapshot).is_cut_at(before, after, step)
 

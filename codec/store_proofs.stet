@@ -3,7 +3,7 @@
 part of store_layout
 
 pub proof fn opens_what_it_holds(store: [u8], snapshot: Snapshot) {
-  require holds(store, snapshot), store.size <= 1 << 48
+  require holds(store, snapshot), store.size <= layout.max_list_size
 
   claim open(store) == snapshot
 
@@ -14,7 +14,7 @@ pub proof fn opens_what_it_holds(store: [u8], snapshot: Snapshot) {
 }
 
 pub proof fn holds_what_it_opens(store: [u8], snapshot: Snapshot) {
-  require store.size <= 1 << 48, open(store) returns opened and opened == snapshot
+  require store.size <= layout.max_list_size, open(store) returns opened and opened == snapshot
 
   claim holds(store, snapshot)
 
@@ -39,7 +39,7 @@ proof fn body_checksum_splits(store: [u8], end: Int) {
 // A changed byte is either refused or makes no difference. For the selector, that takes a finished
 // save.
 pub proof fn change_is_seen(store: [u8], snapshot: Snapshot, at: Int, byte: u8) {
-  require holds(store, snapshot), store.size <= 1 << 48, 0 <= at < store.size
+  require holds(store, snapshot), store.size <= layout.max_list_size, 0 <= at < store.size
   require at != selector_at or holds_twice(store, snapshot)
 
   spec changed = store.with_item_at(at, byte)
@@ -62,7 +62,7 @@ pub proof fn change_is_seen(store: [u8], snapshot: Snapshot, at: Int, byte: u8) 
 }
 
 pub proof fn negative_interval_is_seen(store: [u8]) {
-  require codes_at <= store.size <= 1 << 48
+  require codes_at <= store.size <= layout.max_list_size
   require store[version_at] == layout.version, store[interval_lock_at] == interval_lock
 
   claim open(store) fails Damaged(_)
@@ -70,7 +70,7 @@ pub proof fn negative_interval_is_seen(store: [u8]) {
 
 // Whatever is added to a store, or however little is left of it.
 pub proof fn wrong_size_is_seen(store: [u8], snapshot: Snapshot, other: [u8]) {
-  require holds(store, snapshot), other.size != store.size, other.size <= 1 << 48
+  require holds(store, snapshot), other.size != store.size, other.size <= layout.max_list_size
   require other.is_prefix_of(store) or store.is_prefix_of(other)
 
   claim open(other) fails Damaged(_)
