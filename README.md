@@ -204,7 +204,7 @@ Repeats are coded as runs, and changes with adaptive Rice codes, with separate s
 | Temperatures and jolts are random | 1,195 | 25 ns | 23 ns |
 
 ## What's proved
-proved.stet and proved_stores.stet state the rules that span several calls, in terms of the package's public functions. The *promise* is what `guaranteed_readings()` returns.
+The parts of proved.stet state the rules that span several calls, in terms of the package's public functions. The *promise* is what `guaranteed_readings()` returns.
 
 ### Recording
 - Every accepted reading comes back exactly and in order, with missed ones still marked as missed, and so does the schedule. That holds whenever the trip is packed, even after the memory has filled up.

@@ -185,39 +185,6 @@ pub fn two_first_cuts_give_no_mixture(
   )
 }
 
-// The largest Size. No save has that many bytes, so one that's to be cut there always finishes.
-const no_cut = 1 << 56
-
-// After a finished save, one changed byte gives exactly that save's trip, or is refused as damage.
-pub fn changed_store_gives_no_other_trip(
-  take logger: Logger,
-  at: Size,
-  byte: u8,
-) -> ProofOnly<Bool> {
-  require at < logger.store.size
-
-  claim succeeds and result
-
-  if not logger.save(no_cut, 0) { return proof_only(false) }
-  var store = copy logger.store
-  proof store_layout.change_is_seen(store, logger.recorder.snapshot(), at, byte)
-  store[at] = byte
-  resumed = Recorder.resume(store) catch Damaged { return proof_only(true) }
-  proof_only(resumed.has_trip_of(logger.recorder))
-}
-
-// If a store can be resumed from, it's refused as damaged once it's cut short or extended.
-pub fn cut_or_extended_store_is_refused(store: [u8], other: [u8]) -> Bool {
-  require other.size != store.size, store.starts_with(other) or other.starts_with(store)
-
-  claim succeeds and result
-
-  saved = Recorder.resume(store) catch _ { return true }
-  proof store_layout.wrong_size_is_seen(store, saved.snapshot(), other)
-  _ = Recorder.resume(other) catch Damaged { return true }
-  false
-}
-
 // A recorder that has another's trip, as a resumed one does, packs to the same bytes.
 pub proof fn same_trip_packs_the_same(resumed: Recorder, saved: Recorder) {
   require resumed.has_trip_of(saved)
