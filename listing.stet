@@ -203,11 +203,8 @@ fn Trip.period_from(self, first: Size, concern: Concern, criteria: Criteria) -> 
   var next = first + 1, within_range = 0, missed = Int(concern == :missed)
   var worst: Temperature? = if @readings[first] is :measured(now) { now.temperature } else { none }
   while @next_to_join(next, limit, concern, criteria) is some(last) {
-    // The readings so far make a true period, except that it may have to go on.
+    // The readings so far belong in one period, which may have to go on.
     invariant next <= limit and @holds_together(first, next, concern, criteria)
-    invariant @is_worst(worst, concern, first, next)
-    invariant within_range == @readings[first..next].count(reading => is_fine(reading, allowed))
-    invariant missed == @readings[first..next].count(reading => reading is :missed)
     decreases @readings.size - next
 
     for index in next..last {

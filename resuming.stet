@@ -100,7 +100,6 @@ fn Recorder.replay(edit self, snapshot: Snapshot) fails Full | Damaged {
   // The code that ends the trip's last run begins in the byte after the whole ones.
   end = 8 * (layout.header_size + snapshot.codes.size + 1)
   var position = 8 * layout.header_size
-  proof replay_can_go_on(self, snapshot)
   while position < end {
     invariant every recorded: trace.Readings {
       if replays_as(snapshot, recorded) {

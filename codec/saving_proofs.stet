@@ -216,8 +216,9 @@ pub proof fn second_lock_holds(
   // A cut as the lock is set or undone leaves a whole trip, with at most that byte changed.
   at = store_layout.interval_lock_at
   if step <= 1 {
-    // That's the earlier trip here, and the new one below.
     prove store == before.with_item_at(at, store[at])
+
+    // The change is refused or harmless. It's to the earlier trip here, and to the new one below.
     store_layout.change_is_seen(before, earlier, at, store[at])
   } else if step >= Plan(saver, snapshot).steps().count - 2 {
     whole = store.with_item_at(at, snapshot.header()[store_layout.header_size - 1])
@@ -235,7 +236,8 @@ proof fn checksum_runs_on(saver: Saver, earlier: Snapshot, snapshot: Snapshot) {
   claim snapshot.header() == earlier.header()
   claim Plan(saver, snapshot).after.checksum == snapshot.body_checksum()
 
-  // The CRC of the earlier codes is carried on over the new ones.
   added = snapshot.codes[earlier.codes.size..]
+
+  // This is why the CRC of the earlier codes can be carried on over the new ones.
   crc.crc32_of_concatenation(crc.crc32_of(0, snapshot.header()), earlier.codes, added)
 }

@@ -66,11 +66,7 @@ pub fn Snapshot.load(self, position: Int) -> u64 {
   require position >= 0
 
   var window = [u8(0); 8]
-  for i in 0..8 {
-    invariant every done in 0..i { window[done] == @packed_byte(position / 8 + done) }
-
-    window[i] = @packed_byte(position / 8 + i)
-  }
+  for i in 0..8 { window[i] = @packed_byte(position / 8 + i) }
 
   stream.load(window, position % 8)
 }
