@@ -5,7 +5,7 @@
 2. If the logger promises me n more readings, it has room for the next n due times, however wild their readings are and however many are skipped. A resumed recorder keeps the promise that it made when it was saved.
 3. A full memory refuses new readings, and keeps the old ones.
 4. Recording never allocates more memory than I gave the logger, and the packed trip, which is a copy, is never larger than that.
-5. Every reading outside the allowed range is in the list of periods. A trip is never called fine if it's delivered before its start, or if part of it wasn't measured, counting from the pickup if that's given.
+5. Every reading outside the allowed range is in the list of periods. A trip is never called fine if it's delivered before its start, or if part of it wasn't measured. If the pickup is given, that includes all the time from pickup to delivery.
 6. The periods are in order and never overlap, and their counts of readings within the range and of missed ones are exact. A too-warm or too-cold one begins and ends with a reading of its kind. With no joining gap, or one shorter than the interval, nothing is joined.
 7. Readings that are due from delivery on never change the periods before them.
 8. A damaged memory is refused, and never crashes the program that unpacks it. Even one with a forged checksum can't make it hold more readings than the limit that I set.
